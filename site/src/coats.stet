@@ -1,4 +1,5 @@
 // Coats, and what a child thinks of one. Nothing here knows about the other children.
+import json { Json }
 
 // A coat that's new, or has just been patched, lasts this many winters.
 pub const full_winters = 4
@@ -10,6 +11,8 @@ pub type Winters = Int where 0 <= it <= full_winters
 
 // Only Grandmother's coat is red.
 pub type Color = red | blue | green | yellow | purple | brown
+
+pub Color is Json
 
 pub data Coat { color: Color, size: Int, winters: Winters, patches: Int = 0 }
 

@@ -1,0 +1,35 @@
+// A family, as it stands before the first move.
+import ./coats { Child, Coat, Color }
+import ./wardrobe { Children, Rank, Wardrobe, cousin_count }
+
+// `sizes` is the growth chart, with a coat size for each year of the story.
+pub data Cousin { name: Text, sizes: List<Int>, loves: Color, hates: List<Color>, coat: Coat }
+
+pub data Family {
+  first_year: Int,
+  // The eldest comes first.
+  cousins: [Cousin; cousin_count],
+  attic: List<Coat>,
+  // The colors that the shop stocks.
+  shop: List<Color>,
+}
+
+// How many moves the story can last.
+pub fn Family.years(self) -> Int { @cousins[0].sizes.size }
+
+// `turn` counts the years from 0.
+pub fn Family.children_in(self, turn: Int) -> Children {
+  claim every rank: Rank { result[rank].size == @cousins[rank].sizes[turn] }
+
+  [a, b, c, d, e] = @cousins
+  [a.in_turn(turn), b.in_turn(turn), c.in_turn(turn), d.in_turn(turn), e.in_turn(turn)]
+}
+
+fn Cousin.in_turn(self, turn: Int) -> Child {
+  Child { size: @sizes[turn], loves: @loves, hates: @hates }
+}
+
+pub fn Family.wardrobe(self) -> Wardrobe {
+  [a, b, c, d, e] = @cousins
+  Wardrobe([a.coat, b.coat, c.coat, d.coat, e.coat], @attic)
+}

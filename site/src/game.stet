@@ -1,0 +1,143 @@
+// A year's move, the winter that follows it, and how a story ends.
+import json { Json }
+import ./coats { Coat, Color, Objection, full_winters }
+import ./family { Family }
+import ./wardrobe { Children, CoatId, Rank, Wardrobe, cousin_count, youngest }
+
+pub type Move =
+  | buy(cousin: Rank, color: Color, size: Int)
+  | patch(coat: CoatId)
+  | bring_down(coat: CoatId, cousin: Rank)
+
+pub Move is Json
+
+pub type Refusal =
+  | story_is_over
+  | not_in_shop
+  | no_such_coat
+  | not_in_attic
+  | needs_no_patch
+  | objects(Objection)
+
+pub type Ending = won | someone_cold | red_too_small | out_of_years
+
+// `turn` counts the years from 0. It stays at the last one that was played once there's an ending,
+// and the wardrobe stays as it was in that winter.
+pub type Game {
+  pub readonly turn: Int = 0,
+  pub readonly wardrobe: Wardrobe,
+  pub readonly purchases: Int = 0,
+  pub readonly ending: Ending? = none,
+}
+
+pub fn Game.new(family: Family) -> Game { Game { wardrobe: family.wardrobe() } }
+
+// What a move did. `dressed` is the wardrobe after the move, and before the winter wore it.
+pub data Year { chain: List<Rank>, dressed: Wardrobe, cold: List<Rank> }
+
+pub fn Game.play(edit self, family: Family, move: Move) -> Year {
+  claim if fails { identical(self, old self) }
+  claim if old @ending is not none { fails }
+
+  // A move is one year, and only buying counts as a purchase or adds a coat.
+  spec bought = if move is :buy(_, _, _) { 1 } else { 0 }
+  claim if succeeds {
+    @turn == old @turn + if @ending is none { 1 } else { 0 }
+  }
+
+  claim if succeeds { @purchases == old @purchases + bought }
+  claim if succeeds { @wardrobe.coats.size == old @wardrobe.coats.size + bought }
+
+  // The story stops exactly when someone is cold, and is won exactly when nobody is and the
+  // youngest is in red.
+  claim if succeeds {
+    all_warm = every rank: Rank { keeps_warm(family, old @turn, result.dressed, rank) }
+    (@ending == :someone_cold) == not all_warm
+      and (@ending == :won) == (all_warm and result.dressed.coat_of(youngest).color == :red)
+  }
+
+  if @ending is not none { fail Refusal.story_is_over }
+  children = family.children_in(@turn)
+  if refusal(family, children, @wardrobe, move) is some(reason) { fail reason }
+
+  chain = make_move(edit @wardrobe, children, move)
+  if move is :buy(_, _, _) { @purchases += 1 }
+  year = Year { chain, dressed: @wardrobe, cold: cold_cousins(children, @wardrobe) }
+
+  @ending = ending_after(family, @turn, year)
+  if @ending is none {
+    @wardrobe.pass_winter()
+    @turn += 1
+  }
+
+  year
+}
+
+spec fn keeps_warm(family: Family, turn: Int, wardrobe: Wardrobe, rank: Rank) -> Bool {
+  coat = wardrobe.coat_of(rank)
+  coat.size >= family.cousins[rank].sizes[turn] and coat.winters > 0
+}
+
+pub fn new_coat(color: Color, size: Int) -> Coat { Coat { color, size, winters: full_winters } }
+
+fn refusal(family: Family, children: Children, wardrobe: Wardrobe, move: Move) -> Refusal? {
+  match move {
+    :buy(cousin, color, size) => {
+      if color == :red or not family.shop.has(color) { return :not_in_shop }
+      :objects(try wardrobe.objection(children, cousin, new_coat(color, size)))
+    }
+    :patch(id) => {
+      coat = wardrobe.coats.get(id) else return :no_such_coat
+      if coat.winters == full_winters { :needs_no_patch } else { none }
+    }
+    :bring_down(id, cousin) => {
+      coat = wardrobe.coats.get(id) else return :no_such_coat
+      if wardrobe.worn.has(id) { return :not_in_attic }
+      :objects(try wardrobe.objection(children, cousin, coat))
+    }
+  }
+}
+
+fn make_move(edit wardrobe: Wardrobe, children: Children, move: Move) -> List<Rank> {
+  match move {
+    :buy(cousin, color, size) => {
+      gift = wardrobe.add(new_coat(color, size))
+      wardrobe.give(children, gift, cousin)
+    }
+    :patch(id) => {
+      wardrobe.patch(id)
+      []
+    }
+    :bring_down(id, cousin) => wardrobe.give(children, id, cousin)
+  }
+}
+
+pub fn cold_cousins(children: Children, wardrobe: Wardrobe) -> List<Rank> {
+  claim every rank: Rank {
+    result.has(rank) == not children[rank].is_warm_in(wardrobe.coat_of(rank))
+  }
+
+  var cold = List<Rank>()
+  for rank in 0..cousin_count {
+    if not children[rank].is_warm_in(wardrobe.coat_of(rank)) { cold.push(rank) }
+  }
+
+  cold
+}
+
+pub fn red_coat(wardrobe: Wardrobe) -> Coat {
+  wardrobe.coats.first_where(coat => coat.color == :red) else panic("every family has a red coat")
+}
+
+fn ending_after(family: Family, turn: Int, year: Year) -> Ending? {
+  if not year.cold.is_empty() { return :someone_cold }
+  if year.dressed.coat_of(youngest).color == :red { return :won }
+  if turn + 1 >= family.years() { return :out_of_years }
+
+  // Coats only shrink and children only grow, so there's no sense in playing on.
+  if red_coat(year.dressed).size < family.cousins[youngest].sizes[turn + 1] {
+    return :red_too_small
+  }
+
+  none
+}
