@@ -1,8 +1,9 @@
 // Coats, and what a child thinks of one. Nothing here knows about the other children.
 import json { Json }
 
-// A coat that's new, or has just been patched, lasts this many winters.
-pub const full_winters = 4
+// A coat that's new, or has just been patched, lasts this many winters. Five cousins wear out five
+// winters of coat each year, so with fewer than five no family could keep up.
+pub const full_winters = 6
 
 // A child will put up with a coat that's this many sizes too big, and no more.
 pub const max_room = 2
@@ -42,8 +43,8 @@ pub fn Child.objection(self, offered: Coat, worn: Coat) -> Objection? {
   claim (result is none)
     == (fits and offered.winters > 0 and not @hates.has(offered.color) and not has_warm_favorite)
 
-  if @room_in(offered) < 0 { return :too_small }
-  if @room_in(offered) > max_room { return :too_big }
+  if offered.size < @size { return :too_small }
+  if offered.size > @size + max_room { return :too_big }
   if offered.winters == 0 { return :has_holes }
   if @hates.has(offered.color) { return :hates_color }
   if worn.color == @loves and @is_warm_in(worn) { return :keeps_favorite }

@@ -21,9 +21,9 @@ test "a child keeps a coat in their favorite color only while it's warm" {
   expect child.objection(blue(6), favorite.washed()) is none
 }
 
-test "a patch is good for four winters" {
+test "a patch is good for six winters" {
   var coat = blue(6, winters: 0).patched()
-  for _ in 0..4 {
+  for _ in 0..6 {
     expect child.is_warm_in(coat)
     coat = coat.after_winter()
   }

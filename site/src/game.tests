@@ -7,7 +7,7 @@ test "a purchase is handed down, the winter wears what's worn, and a year goes b
   year = game.play(sample(), :buy(0, :blue, 10))
   expect year.chain == [0, 1, 2, 3, 4] and year.cold.is_empty()
   expect game.turn == 1 and game.purchases == 1 and game.ending is none
-  expect game.wardrobe.coat_of(0) == coat(:blue, 10, 3)
+  expect game.wardrobe.coat_of(0) == coat(:blue, 10, 5)
   expect game.wardrobe.coat_of(1) == coat(:red, 7, 2)
   expect game.wardrobe.attic().map(id => game.wardrobe.coats[id])
     == [coat(:green, 2, 2), coat(:brown, 7, 2), coat(:blue, 10, 0)]
@@ -99,7 +99,7 @@ fn model_give(
 fn model_move(family: Family, turn: Int, edit all: List<Tagged>, move: Move) -> Bool {
   match move {
     :buy(rank, color, size) => {
-      bought = Coat { color, size, winters: 4 }
+      bought = Coat { color, size, winters: 6 }
       if not family.shop.has(color) or not model_accepts(family, turn, all, rank, bought) {
         return false
       }
@@ -108,8 +108,8 @@ fn model_move(family: Family, turn: Int, edit all: List<Tagged>, move: Move) -> 
       model_give(family, turn, edit all, all.size - 1, rank, [0, 1, 2, 3, 4])
     }
     :patch(id) => {
-      if id >= all.size or all[id].coat.winters == 4 { return false }
-      all[id].coat.winters = 4
+      if id >= all.size or all[id].coat.winters == 6 { return false }
+      all[id].coat.winters = 6
       all[id].coat.patches += 1
     }
     :bring_down(id, rank) => {
@@ -139,7 +139,7 @@ fn random_family(edit rng: random.Rng) -> Family {
       sizes: [size, size + rng.below(2), size + 1, size + 1 + rng.below(2)],
       loves: Color.all[rng.below(6)],
       hates: [Color.all[rng.below(6)]],
-      coat: coat(color, size + rng.below(3), 1 + rng.below(4)),
+      coat: coat(color, size + rng.below(3), 1 + rng.below(6)),
     }
   }
 
