@@ -1,0 +1,154 @@
+// The album: eight branches of the family, through which the red coat passes.
+import ./coats { Coat, Color, Winters }
+import ./family { Cousin, Family }
+
+// `par` is the fewest purchases with which the story can be won.
+pub data Chapter { title: Text, blurb: Text, par: Int, family: Family }
+
+pub const chapters: List<Chapter> = [
+  Chapter {
+    title: "The Hartleys",
+    blurb: "Pip has outgrown her coat, and she wants the red one. Try buying for the eldest.",
+    par: 1,
+    family: Family {
+      first_year: 1951,
+      cousins: [
+        cousin("Ada", [8, 9, 9], :blue, [:yellow], coat(:red, 8, 6)),
+        cousin("Bert", [7, 7, 8], :brown, [:green], coat(:blue, 9, 5)),
+        cousin("Cora", [6, 6, 8], :blue, [:purple], coat(:green, 7, 3)),
+        cousin("Dot", [4, 4, 5], :green, [:red, :brown], coat(:yellow, 6, 4)),
+        cousin("Pip", [3, 4, 6], :red, [:brown], coat(:green, 2, 2)),
+      ],
+      attic: [coat(:green, 11, 0), coat(:yellow, 10, 6)],
+      shop: [:yellow, :brown],
+    },
+  },
+  Chapter {
+    title: "The Okafors",
+    blurb: "There are two good coats in the attic, and money for just one more.",
+    par: 1,
+    family: Family {
+      first_year: 1958,
+      cousins: [
+        cousin("Ngozi", [8, 10, 10, 10], :blue, [:purple, :brown], coat(:red, 8, 4)),
+        cousin("Emeka", [7, 7, 7, 8], :blue, [:red, :brown], coat(:purple, 8, 4)),
+        cousin("Ify", [6, 6, 7, 7], :brown, [:blue, :yellow], coat(:brown, 5, 2)),
+        cousin("Obi", [4, 5, 6, 7], :green, [:purple], coat(:blue, 6, 1)),
+        cousin("Zuri", [3, 3, 3, 4], :red, [:purple], coat(:blue, 2, 3)),
+      ],
+      attic: [coat(:purple, 10, 1), coat(:yellow, 10, 5)],
+      shop: [:blue, :purple],
+    },
+  },
+  Chapter {
+    title: "The Rossis",
+    blurb: "Rosa loves red too. Once she has it on, she won't be quick to let it go.",
+    par: 2,
+    family: Family {
+      first_year: 1965,
+      cousins: [
+        cousin("Gina", [9, 10, 11, 12, 12], :yellow, [:green, :brown], coat(:red, 9, 5)),
+        cousin("Marco", [7, 7, 7, 8, 8], :brown, [:green], coat(:blue, 8, 5)),
+        cousin("Luca", [7, 7, 7, 8, 8], :green, [:brown], coat(:purple, 6, 4)),
+        cousin("Rosa", [5, 6, 6, 6, 7], :red, [:yellow, :brown], coat(:blue, 5, 2)),
+        cousin("Nino", [2, 2, 2, 3, 3], :red, [:purple], coat(:yellow, 1, 2)),
+      ],
+      attic: [coat(:blue, 9, 1), coat(:green, 10, 2)],
+      shop: [:green, :purple, :brown],
+    },
+  },
+  Chapter {
+    title: "The Lindqvists",
+    blurb: "Everyone is about to shoot up, and Tove is catching Elsa.",
+    par: 3,
+    family: Family {
+      first_year: 1973,
+      cousins: [
+        cousin("Sven", [11, 13, 13, 13, 14, 15], :blue, [:green, :purple], coat(:red, 12, 6)),
+        cousin("Britt", [9, 9, 9, 10, 11, 11], :green, [:brown], coat(:blue, 8, 3)),
+        cousin("Nils", [6, 6, 6, 7, 8, 9], :blue, [:brown], coat(:purple, 6, 5)),
+        cousin("Elsa", [3, 3, 3, 5, 5, 5], :brown, [:red], coat(:yellow, 4, 1)),
+        cousin("Tove", [3, 3, 4, 6, 6, 7], :red, [:purple], coat(:yellow, 4, 6)),
+      ],
+      attic: [coat(:green, 9, 6)],
+      shop: [:yellow, :purple],
+    },
+  },
+  Chapter {
+    title: "The Parks",
+    blurb: "Theo will pass both Hana and Joon. Coats can be handed up, as well as down.",
+    par: 2,
+    family: Family {
+      first_year: 1982,
+      cousins: [
+        cousin("Mina", [9, 9, 10, 11, 11, 11], :green, [:yellow, :purple], coat(:red, 11, 6)),
+        cousin("Joon", [6, 7, 8, 8, 8, 9], :yellow, [:blue, :green], coat(:yellow, 7, 1)),
+        cousin("Hana", [5, 5, 5, 6, 6, 6], :purple, [:red, :green], coat(:brown, 4, 5)),
+        cousin("Theo", [4, 5, 6, 7, 9, 10], :blue, [:green, :purple], coat(:yellow, 6, 3)),
+        cousin("Bo", [3, 3, 4, 5, 5, 5], :red, [:green], coat(:purple, 4, 6)),
+      ],
+      attic: [coat(:brown, 10, 5), coat(:yellow, 11, 2)],
+      shop: [:blue, :green, :yellow],
+    },
+  },
+  Chapter {
+    title: "The Mehtas",
+    blurb: "The red coat is in mothballs, and it's ten sizes too big for Mira.",
+    par: 3,
+    family: Family {
+      first_year: 1991,
+      cousins: [
+        cousin("Asha", [10, 10, 10, 11, 12, 13, 13], :blue, [:yellow, :brown], coat(:green, 10, 5)),
+        cousin("Ravi", [7, 7, 8, 9, 10, 11, 11], :blue, [:green, :purple], coat(:yellow, 7, 1)),
+        cousin("Kiran", [5, 6, 7, 7, 7, 8, 8], :yellow, [:purple, :brown], coat(:green, 5, 5)),
+        cousin("Dev", [3, 3, 3, 5, 7, 8, 8], :green, [:red], coat(:brown, 3, 4)),
+        cousin("Mira", [2, 2, 3, 3, 4, 6, 8], :red, [:blue], coat(:purple, 1, 4)),
+      ],
+      attic: [coat(:red, 12, 6), coat(:yellow, 10, 6)],
+      shop: [:purple, :brown],
+    },
+  },
+  Chapter {
+    title: "The Murphys",
+    blurb: "Seven winters and two new coats. Keep the sewing box close.",
+    par: 2,
+    family: Family {
+      first_year: 2002,
+      cousins: [
+        cousin("Orla", [10, 11, 11, 11, 12, 13, 13], :blue, [:yellow], coat(:red, 12, 2)),
+        cousin("Finn", [7, 7, 8, 9, 10, 10, 10], :brown, [:yellow, :purple], coat(:green, 8, 1)),
+        cousin("Maeve", [7, 8, 8, 9, 10, 10, 11], :green, [:blue], coat(:purple, 6, 5)),
+        cousin("Rory", [5, 5, 5, 6, 6, 8, 8], :green, [:yellow, :brown], coat(:blue, 6, 6)),
+        cousin("Kit", [2, 2, 2, 3, 4, 4, 6], :red, [:brown], coat(:purple, 3, 6)),
+      ],
+      attic: [coat(:purple, 9, 6), coat(:blue, 10, 4)],
+      shop: [:yellow, :brown],
+    },
+  },
+  Chapter {
+    title: "The Riveras",
+    blurb: "Eight winters, and hardly a color that they can agree on.",
+    par: 3,
+    family: Family {
+      first_year: 2014,
+      cousins: [
+        cousin("Luz", [11, 11, 11, 12, 12, 12, 13, 13], :blue, [:green, :brown], coat(:red, 13, 6)),
+        cousin("Mateo", [8, 8, 8, 9, 9, 11, 11, 11], :purple, [:blue, :green], coat(:purple, 8, 4)),
+        cousin("Inés", [5, 6, 7, 8, 8, 8, 9, 10], :yellow, [:blue], coat(:yellow, 6, 5)),
+        cousin("Teo", [4, 4, 4, 5, 5, 6, 6, 7], :blue, [:red], coat(:brown, 5, 2)),
+        cousin("Sol", [2, 2, 3, 4, 5, 5, 5, 7], :red, [:yellow], coat(:brown, 1, 6)),
+      ],
+      attic: [coat(:green, 6, 6), coat(:brown, 11, 5)],
+      shop: [:blue, :yellow],
+    },
+  },
+]
+
+fn cousin(name: Str, sizes: List<Int>, loves: Color, hates: List<Color>, coat: Coat) -> Cousin {
+  Cousin { name, sizes, loves, hates, coat }
+}
+
+fn coat(color: Color, size: Int, winters: Winters) -> Coat { Coat { color, size, winters } }
+
+// A win at par earns three stars, and each extra purchase costs one, down to the last.
+pub fn Chapter.stars_for(self, purchases: Int) -> Int { (3 - (purchases - @par)).clamp(1, 3) }
