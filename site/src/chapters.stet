@@ -1,15 +1,25 @@
 // The album: eight branches of the family, through which the red coat passes.
 import ./coats { Coat, Color, Winters }
 import ./family { Cousin, Family }
+import ./looks { Look, look }
+import ./wardrobe { cousin_count }
 
 // `par` is the fewest purchases with which the story can be won.
-pub data Chapter { title: Text, blurb: Text, par: Int, family: Family }
+pub data Chapter { title: Text, blurb: Text, par: Int, wallpaper_hue: Int, looks: [Look; cousin_count], family: Family }
 
 pub const chapters: List<Chapter> = [
   Chapter {
     title: "The Hartleys",
     blurb: "Pip has outgrown her coat, and she wants the red one. Try buying for the eldest.",
     par: 1,
+    wallpaper_hue: 150,
+    looks: [
+      look(:pale, :chestnut, :braids),
+      look(:fair, :dark, :parted, has_glasses: true),
+      look(:pale, :ginger, :bob),
+      look(:fair, :blond, :bunches),
+      look(:pale, :chestnut, :topknot),
+    ],
     family: Family {
       first_year: 1951,
       cousins: [
@@ -27,6 +37,14 @@ pub const chapters: List<Chapter> = [
     title: "The Okafors",
     blurb: "There are two good coats in the attic, and money for just one more.",
     par: 1,
+    wallpaper_hue: 42,
+    looks: [
+      look(:deep, :black, :braids),
+      look(:deep, :black, :crop),
+      look(:tan, :dark, :curls, has_glasses: true),
+      look(:deep, :black, :crop),
+      look(:deep, :black, :bunches),
+    ],
     family: Family {
       first_year: 1958,
       cousins: [
@@ -44,6 +62,14 @@ pub const chapters: List<Chapter> = [
     title: "The Rossis",
     blurb: "Rosa loves red too. Once she has it on, she won't be quick to let it go.",
     par: 2,
+    wallpaper_hue: 200,
+    looks: [
+      look(:olive, :dark, :bob),
+      look(:olive, :black, :parted),
+      look(:fair, :chestnut, :curls),
+      look(:olive, :dark, :braids, has_glasses: true),
+      look(:fair, :dark, :crop),
+    ],
     family: Family {
       first_year: 1965,
       cousins: [
@@ -61,6 +87,14 @@ pub const chapters: List<Chapter> = [
     title: "The Lindqvists",
     blurb: "Everyone is about to shoot up, and Tove is catching Elsa.",
     par: 3,
+    wallpaper_hue: 28,
+    looks: [
+      look(:pale, :blond, :parted, has_glasses: true),
+      look(:pale, :blond, :braids),
+      look(:fair, :chestnut, :crop),
+      look(:pale, :ginger, :bunches),
+      look(:pale, :blond, :bob),
+    ],
     family: Family {
       first_year: 1973,
       cousins: [
@@ -78,6 +112,14 @@ pub const chapters: List<Chapter> = [
     title: "The Parks",
     blurb: "Theo will pass both Hana and Joon. Coats can be handed up, as well as down.",
     par: 2,
+    wallpaper_hue: 335,
+    looks: [
+      look(:fair, :black, :topknot),
+      look(:fair, :black, :parted, has_glasses: true),
+      look(:olive, :dark, :bob),
+      look(:fair, :chestnut, :curls),
+      look(:fair, :black, :crop),
+    ],
     family: Family {
       first_year: 1982,
       cousins: [
@@ -95,6 +137,14 @@ pub const chapters: List<Chapter> = [
     title: "The Mehtas",
     blurb: "The red coat is in mothballs, and it's ten sizes too big for Mira.",
     par: 3,
+    wallpaper_hue: 175,
+    looks: [
+      look(:tan, :black, :braids, has_glasses: true),
+      look(:tan, :black, :parted),
+      look(:olive, :dark, :curls),
+      look(:tan, :black, :crop),
+      look(:tan, :dark, :bunches),
+    ],
     family: Family {
       first_year: 1991,
       cousins: [
@@ -112,6 +162,14 @@ pub const chapters: List<Chapter> = [
     title: "The Murphys",
     blurb: "Seven winters and two new coats. Keep the sewing box close.",
     par: 2,
+    wallpaper_hue: 250,
+    looks: [
+      look(:pale, :ginger, :curls),
+      look(:pale, :dark, :crop),
+      look(:tan, :dark, :topknot, has_glasses: true),
+      look(:pale, :ginger, :parted),
+      look(:fair, :ginger, :bunches),
+    ],
     family: Family {
       first_year: 2002,
       cousins: [
@@ -129,6 +187,14 @@ pub const chapters: List<Chapter> = [
     title: "The Riveras",
     blurb: "Eight winters, and hardly a color that they can agree on.",
     par: 3,
+    wallpaper_hue: 95,
+    looks: [
+      look(:tan, :dark, :topknot),
+      look(:olive, :black, :curls),
+      look(:olive, :chestnut, :braids),
+      look(:tan, :black, :parted, has_glasses: true),
+      look(:olive, :dark, :bob),
+    ],
     family: Family {
       first_year: 2014,
       cousins: [
