@@ -1,7 +1,13 @@
+import ./cards { Cards }
 import ./chapters { chapters }
 import ./portrait { Portrait }
 import ./scene { Scene }
 
 view Page() {
-  <main><Portrait chapter={chapters[0]} scene={Scene.of(0, chapters[0].family.wardrobe())}/></main>
+  scene = Scene.of(0, chapters[0].family.wardrobe())
+
+  <main>
+    <Portrait chapter={chapters[0]} scene={scene}/>
+    <Cards family={chapters[0].family} scene={scene}/>
+  </main>
 }

@@ -5,7 +5,14 @@ import ./looks { Look, look }
 import ./wardrobe { cousin_count }
 
 // `par` is the fewest purchases with which the story can be won.
-pub data Chapter { title: Text, blurb: Text, par: Int, wallpaper_hue: Int, looks: [Look; cousin_count], family: Family }
+pub data Chapter {
+  title: Text,
+  blurb: Text,
+  par: Int,
+  wallpaper_hue: Int,
+  looks: [Look; cousin_count],
+  family: Family,
+}
 
 pub const chapters: List<Chapter> = [
   Chapter {

@@ -5,7 +5,10 @@ const patch_places = [(17, 100, 8), (-41, 52, 20), (-20, 104, -10), (38, 44, -18
 
 pub view CoatArt(coat: Coat) {
   <g class="coat-art color-{coat.color.name}">
-    <path class="cloth" d="M-22 4Q-34 7-38 20L-62 92L-40 99L-22 44zM22 4Q34 7 38 20L62 92L40 99L22 44z"/>
+    <path
+      class="cloth"
+      d="M-22 4Q-34 7-38 20L-62 92L-40 99L-22 44zM22 4Q34 7 38 20L62 92L40 99L22 44z"
+    />
     <path class="cloth" d="M-24 4Q0 10 24 4L29 40L41 122Q0 132-41 122L-29 40z"/>
     <path class="weave" d={weave(coat.color)}/>
     <path class="seam" d="M0 14V127M-29 76l14 3M29 76l-14 3"/>
@@ -15,9 +18,18 @@ pub view CoatArt(coat: Coat) {
     <path class="buttons" d="M6 36v0M6 56v0M6 76v0"/>
     for i in 0..min(coat.patches, patch_places.size) {
       (x, y, angle) = patch_places[i]
-      <rect class="patch" x="-9" y="-9" width="18" height="18" transform="translate({x} {y}) rotate({angle})"/>
+      <rect
+        class="patch"
+        x="-9"
+        y="-9"
+        width="18"
+        height="18"
+        transform="translate({x} {y}) rotate({angle})"
+      />
     }
-    if coat.winters <= 1 { <path class="fray" d="M-34 122v9M-26 124v6M-8 126v8M20 125v8M29 123v6"/> }
+    if coat.winters <= 1 {
+      <path class="fray" d="M-34 122v9M-26 124v6M-8 126v8M20 125v8M29 123v6"/>
+    }
     if coat.winters == 0 {
       <path
         class="holes"

@@ -33,3 +33,9 @@ pub fn Family.wardrobe(self) -> Wardrobe {
   [a, b, c, d, e] = @cousins
   Wardrobe([a.coat, b.coat, c.coat, d.coat, e.coat], @attic)
 }
+
+// How many of the story's winters, from this one on, a cousin would be warm in an unpatched coat.
+pub fn Cousin.warm_winters(self, turn: Int, coat: Coat) -> Int {
+  outgrown_in = @sizes[turn..].find_where(size => size > coat.size) else (@sizes.size - turn)
+  min(outgrown_in, coat.winters)
+}

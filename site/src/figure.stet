@@ -6,7 +6,9 @@ pub type Mood = content | delighted | cold
 
 // Moves its children to a pose, and glides when the pose changes.
 pub view Posed(pose: Pose, children: view()) {
-  <g class="posed" style.transform="translate({pose.x}px, {pose.y}px) scale({pose.scale})">children()</g>
+  <g class="posed" style.transform="translate({pose.x}px, {pose.y}px) scale({pose.scale})">
+    children()
+  </g>
 }
 
 pub view Body(look: Look) {
@@ -17,7 +19,12 @@ pub view Body(look: Look) {
   <path d="M-4 188v13h-28q-1-12 12-13zM4 188v13h28q1-12-12-13z" fill="#3d2b26"/>
   <path d="M-26 90h52l1 54H2l-2-20-2 20h-25z" fill="#55596a"/>
   <path d="M-22 8h44l4 92h-52z" fill="#ece2cf"/>
-  <path d="M-24 20L-51 100M24 20L51 100" stroke={look.skin.fill} stroke-width="12" stroke-linecap="round"/>
+  <path
+    d="M-24 20L-51 100M24 20L51 100"
+    stroke={look.skin.fill}
+    stroke-width="12"
+    stroke-linecap="round"
+  />
   <circle cx="-52" cy="103" r="8.5" fill={look.skin.fill}/>
   <circle cx="52" cy="103" r="8.5" fill={look.skin.fill}/>
   <rect x="-9" y="-8" width="18" height="22" fill={look.skin.fill}/>

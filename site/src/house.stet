@@ -1,7 +1,13 @@
 // The parts of the portrait that stay still: the attic, the parlor and the frame.
 
 pub view Attic() {
-  <path d="M2 142L84 6H916L998 142z" fill="#5b3d33" stroke="#3f2923" stroke-width="4" stroke-linejoin="round"/>
+  <path
+    d="M2 142L84 6H916L998 142z"
+    fill="#5b3d33"
+    stroke="#3f2923"
+    stroke-width="4"
+    stroke-linejoin="round"
+  />
   <path d="M36 138L102 26H898L964 138z" fill="#c9a57c"/>
   <path d="M86 54H914M69 82H931M53 110H947" stroke="#b38e66" stroke-width="2"/>
   <path d="M244 26V138" stroke="#7c563f" stroke-width="12"/>
@@ -18,7 +24,13 @@ pub view Washtub() {
     <circle cx="206" cy="97" r="10"/>
     <circle cx="163" cy="95" r="14"/>
   </g>
-  <path d="M102 98H222L212 138H112z" fill="#9fb1bb" stroke="#667984" stroke-width="3" stroke-linejoin="round"/>
+  <path
+    d="M102 98H222L212 138H112z"
+    fill="#9fb1bb"
+    stroke="#667984"
+    stroke-width="3"
+    stroke-linejoin="round"
+  />
   <text class="sign" x="162" y="125">"WASH"</text>
 }
 
@@ -40,8 +52,18 @@ view SnowyWindow() {
     <rect width="104" height="100" rx="3" fill="#a9c8e0"/>
     <path d="M0 76q30-16 56-4t48-4V100H0z" fill="#fff"/>
     <path d="M76 36l13 22h-6l9 16H60l9-16h-6z" fill="#5c8677"/>
-    <path d="M14 16v0M36 30v0M20 58v0M68 14v0M92 26v0M42 60v0" stroke="#fff" stroke-width="4" stroke-linecap="round"/>
-    <path d="M0 0H104V100H0zM52 0V100M0 46H104M-8 101H112" fill="none" stroke="#f7f0e2" stroke-width="6"/>
+    <path
+      d="M14 16v0M36 30v0M20 58v0M68 14v0M92 26v0M42 60v0"
+      stroke="#fff"
+      stroke-width="4"
+      stroke-linecap="round"
+    />
+    <path
+      d="M0 0H104V100H0zM52 0V100M0 46H104M-8 101H112"
+      fill="none"
+      stroke="#f7f0e2"
+      stroke-width="6"
+    />
   </g>
 }
 
@@ -49,7 +71,13 @@ view SnowyWindow() {
 pub view Grandmother() {
   <ellipse rx="39" ry="47" fill="#efe3c8"/>
   <path d="M-27 35Q-22 16 0 16T27 35Q0 58-27 35z" fill="#c62f35"/>
-  <path d="M-15 18L0 29L15 18" fill="none" stroke="#fffaf0" stroke-width="7" stroke-linecap="round"/>
+  <path
+    d="M-15 18L0 29L15 18"
+    fill="none"
+    stroke="#fffaf0"
+    stroke-width="7"
+    stroke-linecap="round"
+  />
   <circle cy="-29" r="9" fill="#b9b7bd"/>
   <circle cy="-6" r="21" fill="#c9c7cc"/>
   <path d="M-17-3Q-6-7 0-17Q6-7 17-3a17 20 0 0 1-34 0z" fill="#dcab84"/>

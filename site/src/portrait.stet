@@ -11,7 +11,12 @@ import ./wardrobe { Children, cousin_count }
 pub view Portrait(chapter: Chapter, scene: Scene) {
   live children = chapter.family.children_in(scene.turn)
 
-  <svg class="portrait" viewBox="0 0 1000 570" role="img" aria-label="A portrait of {chapter.title}">
+  <svg
+    class="portrait"
+    viewBox="0 0 1000 570"
+    role="img"
+    aria-label="A portrait of {chapter.title}"
+  >
     <house.Attic/>
     <house.Parlor hue={chapter.wallpaper_hue}/>
     <house.Frame/>
@@ -51,6 +56,8 @@ view PlacedCoat(placed: Placed, family: Children) {
 
 view NamePlate(x: F64, name: Str) {
   <g transform="translate({x} 554)">
-    <g class="plate"><rect x="-50" y="-14" width="100" height="28" rx="6"/><text y="6">{name}</text></g>
+    <g class="plate">
+      <rect x="-50" y="-14" width="100" height="28" rx="6"/><text y="6">{name}</text>
+    </g>
   </g>
 }
