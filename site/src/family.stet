@@ -17,6 +17,8 @@ pub data Family {
 // How many moves the story can last.
 pub fn Family.years(self) -> Int { @cousins[0].sizes.size }
 
+pub fn Family.name_of(self, rank: Rank) -> Text { @cousins[rank].name }
+
 // `turn` counts the years from 0.
 pub fn Family.children_in(self, turn: Int) -> Children {
   claim every rank: Rank { result[rank].size == @cousins[rank].sizes[turn] }
