@@ -11,6 +11,7 @@
   --frost: light-dark(#1c62a8, #8fc4f7);
 }
 
+h1, h2, h3 { font-family: var(--font-heading); letter-spacing: 0; }
 html, body { background: var(--paper); }
 
 /* Anything that shows a coat's color takes it from one of these. */

@@ -1,4 +1,4 @@
-import test_tabs { css, open_tab }
+import test_tabs { BrowserTab, css, open_tab }
 
 with test_tabs
 
@@ -25,4 +25,99 @@ test "each card gives a cousin's coat, growth and opinions" {
 
   // Ada outgrows her coat after one winter, Cora after two, and Pip already has.
   expect tab.texts(css(".warm .size")) == ["8", "7", "7", "8", "6", "6", "4", "4", "5"]
+}
+
+const buy = "Buy it, and let winter come"
+const patch = "Patch it, and let winter come"
+const bring_down = "Bring it down, and let winter come"
+
+fn worn(tab: BrowserTab) -> List<Text> { tab.texts(css(".wearing b")) }
+
+fn go(tab: BrowserTab, button: Str) { tab.click(button) }
+
+// The first move of the first chapter's best plan.
+fn buy_for_ada(tab: BrowserTab) {
+  tab.click("Ada")
+  tab.click("9 roomy")
+  go(tab, buy)
+}
+
+fn win_at_par(tab: BrowserTab) {
+  buy_for_ada(tab)
+  tab.click("Patch")
+  tab.click("green 11, holes")
+  go(tab, patch)
+  tab.click("Attic")
+  tab.click("green 11, 6 winters")
+  tab.click("Ada")
+  go(tab, bring_down)
+}
+
+test "the forecast tells the chain, and the move then does just that" {
+  tab = open_tab("/")
+  expect tab.is_visible("Pip will be cold unless you help.") and tab.is_disabled(buy)
+  tab.click("Ada")
+  tab.click("9 roomy")
+  expect tab.texts(css(".lines .line")) == [
+    "Ada gets a new brown 9.",
+    "Ada’s red 8 shrinks to 7 and goes to Bert.",
+    "Bert’s blue 9 shrinks to 8 and goes to Cora.",
+    "Cora’s green 7 shrinks to 6 and goes to Dot.",
+    "Dot’s yellow 6 shrinks to 5 and goes to Pip.",
+    "Pip’s green 2 shrinks to 1 and goes to the attic.",
+  ]
+  expect worn(tab) == ["red 8", "blue 9", "green 7", "yellow 6", "green 2"]
+
+  go(tab, buy)
+  expect worn(tab) == ["brown 9", "red 7", "blue 8", "green 6", "yellow 5"]
+  expect tab.texts(css(".wearing span"))
+    == ["5 winters left", "5 winters left", "4 winters left", "2 winters left", "3 winters left"]
+  expect tab.texts(css(".now .size")) == ["9", "7", "6", "4", "4"]
+  expect tab.is_visible("Autumn 1952") and tab.is_visible("Year 2 of 3")
+  expect tab.is_visible("Bought 1 · par 1") and tab.is_disabled(buy)
+}
+
+test "a win at par earns three stars" {
+  tab = open_tab("/")
+  win_at_par(tab)
+  expect tab.is_visible("Pip has the red coat!") and worn(tab)[4] == "red 6"
+  expect tab.is_visible("Nobody was ever cold, and you bought 1 coat. It can’t be done with fewer.")
+  expect tab.count(css(".ending .earned")) == 3
+}
+
+test "a move that a cousin would refuse says why, and can't be made" {
+  tab = open_tab("/")
+  tab.click("Ada")
+  tab.click("yellow")
+  expect tab.is_visible("Ada never wears yellow.") and tab.is_disabled(buy)
+  tab.click("Attic")
+  tab.click("green 11, holes")
+  expect tab.is_visible("The green 11 is more than 2 sizes too big for Ada.")
+    and tab.is_disabled(bring_down)
+  tab.click("Patch")
+  tab.click("Ada, 6 winters")
+  expect tab.is_visible("That coat is as good as new.") and tab.is_disabled(patch)
+}
+
+test "a cold winter is foretold, ends the story, and can be taken back" {
+  tab = open_tab("/")
+  tab.click("Patch")
+  tab.click("Cora, 3 winters")
+  expect tab.texts(css(".outlook.bad")) == ["Pip would be cold this winter."]
+  go(tab, patch)
+  expect tab.is_visible("Pip shivered all through 1951.")
+  tab.click("Take that year back")
+  expect tab.is_visible("Autumn 1951") and tab.is_disabled("Undo")
+  expect tab.texts(css(".wearing"))[2] == "green 7 3 winters left"
+}
+
+test "Undo takes back one year, and Start over takes back them all" {
+  tab = open_tab("/")
+  win_at_par(tab)
+  tab.click("Undo")
+  expect tab.is_visible("Autumn 1953")
+    and tab.is_visible("Bert and Pip will be cold unless you help.")
+  tab.click("Start over")
+  expect tab.is_visible("Autumn 1951") and tab.is_visible("Bought 0 · par 1")
+  expect tab.count(css(".coat")) == 7
 }

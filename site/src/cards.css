@@ -25,9 +25,10 @@ small { color: var(--muted-foreground); }
 .chilly { color: var(--frost); font-weight: 700; }
 .chilly :global(svg) { margin-right: 2px; }
 
-.chart { display: block; width: 100%; max-height: 92px; margin-bottom: 4px; }
+.chart { display: block; width: 100%; max-height: 100px; margin-bottom: 4px; }
 .chart text { text-anchor: middle; fill: var(--muted-foreground); }
 .chart rect { fill: none; stroke: var(--muted-foreground); stroke-dasharray: 2 2; }
+.chart .axis { font-size: 10px; text-anchor: start; }
 .size { font-size: 12px; }
 .date { font-size: 9.5px; }
 .warm rect { fill: var(--cloth); stroke: var(--cloth-dark); stroke-dasharray: none; }

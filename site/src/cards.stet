@@ -41,10 +41,11 @@ view GrowthChart(cousin: Cousin, first_year: Int, turn: Int, coat: Coat) {
 
   <svg
     class="chart"
-    viewBox="0 0 160 78"
+    viewBox="0 0 160 90"
     role="img"
     aria-label="{cousin.name}'s sizes from {first_year}: {cousin.sizes.map(it => "{it}").join(", ")}"
   >
+    <text class="axis" y="10">"Size each year"</text>
     for year, size in cousin.sizes key year {
       height = 4.0 + 3.0 * F64(size)
       width = min(@step - 4.0, 30.0)
@@ -53,7 +54,7 @@ view GrowthChart(cousin: Cousin, first_year: Int, turn: Int, coat: Coat) {
         class.past={year < turn}
         class.now={year == turn}
         class.warm={turn <= year < @warm_until}
-        transform="translate({@step * (F64(year) + 0.5)} 64)"
+        transform="translate({@step * (F64(year) + 0.5)} 76)"
       >
         <rect x={-width / 2.0} y={-height} width={width} height={height} rx="2"/>
         <text class="size" y={-height - 3.0}>"{size}"</text>

@@ -1,0 +1,65 @@
+// A move that the player is still putting together.
+import ./coats { Color }
+import ./family { Family }
+import ./game { Game, Move, Refusal, new_coat }
+import ./story { Entry }
+import ./wardrobe { CoatId, Rank }
+import ./words { objection_text }
+
+pub table Kind | label: Str | prompt: Str              | verb: Str {
+  buy          | "Buy"      | "Choose a cousin, and see where the old coats would go." | "Buy it"
+  patch        | "Patch"    | "Choose a coat to mend." | "Patch it"
+  attic        | "Attic"    | "Choose a coat from the attic, and a cousin to wear it." | "Bring it down"
+}
+
+// Each kind of move keeps its choices while another is being looked at.
+pub data Draft {
+  kind: Kind = :buy,
+  cousin: Rank? = none,
+  color: Color? = none,
+  // How many sizes too big to buy.
+  room: Int = 0,
+  to_patch: CoatId? = none,
+  from_attic: CoatId? = none,
+}
+
+// Until a color is chosen, it's the first in the shop that the cousin would wear.
+pub fn Draft.color_in(self, family: Family) -> Color? {
+  if @color is some(color) { return color }
+  hates = family.cousins[try @cousin].hates
+  family.shop.first_where(color => not hates.has(color)) else family.shop[0]
+}
+
+pub fn Draft.move(self, family: Family, turn: Int) -> Move? {
+  match @kind {
+    :buy => {
+      cousin = try @cousin
+      :buy(cousin, try @color_in(family), family.cousins[cousin].sizes[turn] + @room)
+    }
+    :patch => :patch(try @to_patch)
+    :attic => :bring_down(try @from_attic, try @cousin)
+  }
+}
+
+pub type Forecast = unfinished | refused(Text) | ready(Entry)
+
+// The forecast is the move itself, played on a copy, so it can't differ from what then happens.
+pub fn Draft.forecast(self, family: Family, game: Game) -> Forecast {
+  move = @move(family, game.turn) else return :unfinished
+  entry = Entry.of(family, game, move) catch refusal {
+    return :refused(refusal_text(family, game, move, refusal))
+  }
+
+  :ready(entry)
+}
+
+fn refusal_text(family: Family, game: Game, move: Move, refusal: Refusal) -> Text {
+  match (refusal, move) {
+    (:objects(why), :buy(rank, color, size)) =>
+      objection_text(family, rank, new_coat(color, size), why)
+    (:objects(why), :bring_down(id, rank)) =>
+      objection_text(family, rank, game.wardrobe.coats[id], why)
+    (:needs_no_patch, _) => "That coat is as good as new."
+    else => "That can’t be done this year."
+  }
+}

@@ -1,0 +1,56 @@
+// The panel that takes the planner's place when a story is over.
+import ./game { Ending, cold_cousins, red_coat }
+import ./play
+import ./wardrobe { youngest }
+import ./words { names }
+
+pub view StoryEnd(ending: Ending) {
+  live year = play.family.first_year + play.game.turn
+  live last = play.family.name_of(youngest)
+
+  <div class="ending" role="status">
+    match ending {
+      :won => <Victory/>
+      :someone_cold => {
+        cold = cold_cousins(play.family.children_in(play.game.turn), play.game.wardrobe)
+        <Setback title="A cold winter">
+          "{names(play.family, cold)} shivered all through {@year}."
+        </Setback>
+      }
+      :red_too_small => <Setback title="Too small">
+        "The red coat is down to size {red_coat(play.game.wardrobe).size}, and {@last} will never fit into it again."
+      </Setback>
+      :out_of_years => <Setback title="Out of winters">
+        "Everyone kept warm, but {@year} was the last chance to get the red coat onto {@last}."
+      </Setback>
+    }
+  </div>
+}
+
+view Victory() {
+  live purchases = play.game.purchases
+
+  <h2>"{play.family.name_of(youngest)} has the red coat!"</h2>
+  <Stars count={play.chapter.stars_for(@purchases)}/>
+  <p>
+    "Nobody was ever cold, and you bought {@purchases.with_noun("coat", "coats")}. "
+    if @purchases <= play.chapter.par {
+      "It can’t be done with fewer."
+    } else {
+      "It can be done with {play.chapter.par}."
+    }
+  </p>
+  <button autofocus on.click={play.go_back_to(0)}>"Play it again"</button>
+}
+
+view Setback(title: Str, children: view()) {
+  <h2>{title}</h2>
+  <p>children()</p>
+  <button class="primary" autofocus on.click={play.undo()}>"Take that year back"</button>
+}
+
+pub view Stars(count: Int) {
+  <span class="stars" role="img" aria-label="{count} of 3 stars">
+    for star in 0..3 { <span class.earned={star < count}>"★"</span> }
+  </span>
+}
