@@ -1,4 +1,5 @@
 import icons { Icon }
+import ./arrows { arrows_of }
 import ./cards { Cards }
 import ./ending { StoryEnd }
 import ./planner { Planner }
@@ -11,7 +12,7 @@ view Page() {
     <TopBar/>
     <main>
       <div class="stage">
-        <div class="picture"><Portrait chapter={play.chapter} scene={play.scene}/></div>
+        <div class="picture"><Picture/></div>
         <div class="charts"><Cards family={play.family} scene={play.scene}/></div>
       </div>
       <div class="side">
@@ -22,6 +23,19 @@ view Page() {
       </div>
     </main>
   </div>
+}
+
+view Picture() {
+  live arrows = if play.forecast is :ready(entry) { arrows_of(play.family, entry) } else { [] }
+
+  <Portrait
+    chapter={play.chapter}
+    scene={play.scene}
+    draft={play.draft}
+    arrows={@arrows}
+    on.cousin={play.choose_cousin(value)}
+    on.coat={play.choose_coat(value)}
+  />
 }
 
 view TopBar() {

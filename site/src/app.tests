@@ -37,7 +37,7 @@ fn go(tab: BrowserTab, button: Str) { tab.click(button) }
 
 // The first move of the first chapter's best plan.
 fn buy_for_ada(tab: BrowserTab) {
-  tab.click("Ada")
+  tab.click("For Ada")
   tab.click("9 roomy")
   go(tab, buy)
 }
@@ -49,14 +49,14 @@ fn win_at_par(tab: BrowserTab) {
   go(tab, patch)
   tab.click("Attic")
   tab.click("green 11, 6 winters")
-  tab.click("Ada")
+  tab.click("For Ada")
   go(tab, bring_down)
 }
 
 test "the forecast tells the chain, and the move then does just that" {
   tab = open_tab("/")
   expect tab.is_visible("Pip will be cold unless you help.") and tab.is_disabled(buy)
-  tab.click("Ada")
+  tab.click("For Ada")
   tab.click("9 roomy")
   expect tab.texts(css(".lines .line")) == [
     "Ada gets a new brown 9.",
@@ -87,7 +87,7 @@ test "a win at par earns three stars" {
 
 test "a move that a cousin would refuse says why, and can't be made" {
   tab = open_tab("/")
-  tab.click("Ada")
+  tab.click("For Ada")
   tab.click("yellow")
   expect tab.is_visible("Ada never wears yellow.") and tab.is_disabled(buy)
   tab.click("Attic")
@@ -120,4 +120,22 @@ test "Undo takes back one year, and Start over takes back them all" {
   tab.click("Start over")
   expect tab.is_visible("Autumn 1951") and tab.is_visible("Bought 0 · par 1")
   expect tab.count(css(".coat")) == 7
+}
+
+test "a move can be chosen in the portrait, which draws its chain" {
+  tab = open_tab("/")
+  tab.click(css(".hung[data-color=yellow]"))
+  tab.click(css(".plate", text: "Bert"))
+  expect tab.is_visible("The yellow 10 is more than 2 sizes too big for Bert.")
+  expect tab.count(css(".arrow")) == 0
+
+  tab.click("Buy")
+  expect tab.texts(css(".sitter.chosen")) == ["Bert"]
+
+  // Bert's old coat goes up to Ada, whom it fits exactly, and hers then goes down to Cora.
+  expect tab.texts(css(".arrow")) == ["7", "8", "7", "6", "5", "1"]
+  tab.click("Patch")
+  tab.click(css(".plate", text: "Dot"))
+  expect tab.texts(css(".lines .line")) == ["Dot’s yellow 6 is patched for 6 more winters."]
+  expect tab.texts(css(".coat.chosen")) == ["6"]
 }

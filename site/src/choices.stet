@@ -85,7 +85,11 @@ view CoatChoice(id: CoatId, caption: Str, is_chosen: Bool) {
 view CousinChoices() {
   <Choices label="For">
     for rank, cousin in play.family.cousins key rank {
-      <button aria-pressed={play.draft.cousin == rank} on.click={play.choose_cousin(rank)}>
+      <button
+        aria-label="For {cousin.name}"
+        aria-pressed={play.draft.cousin == rank}
+        on.click={play.choose_cousin(rank)}
+      >
         {cousin.name}
       </button>
     }

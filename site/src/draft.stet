@@ -41,6 +41,15 @@ pub fn Draft.move(self, family: Family, turn: Int) -> Move? {
   }
 }
 
+// The coat that the portrait should pick out: the one to patch, or the one to bring down.
+pub fn Draft.coat(self) -> CoatId? {
+  match @kind {
+    :buy => none
+    :patch => @to_patch
+    :attic => @from_attic
+  }
+}
+
 pub type Forecast = unfinished | refused(Text) | ready(Entry)
 
 // The forecast is the move itself, played on a copy, so it can't differ from what then happens.

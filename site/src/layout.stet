@@ -3,10 +3,16 @@ import ./coats { Coat }
 import ./scene { Spot }
 import ./wardrobe { Children, Rank }
 
+pub const attic_floor_y = 140.0
+
 const floor_y = 528.0
 
 // A body is drawn this long, from the neck to the soles, and then scaled.
 const body_length = 200.0
+
+pub data Point { x: F64, y: F64 }
+
+pub fn Point.moved(self, dx: F64, dy: F64) -> Point { Point { x: @x + dx, y: @y + dy } }
 
 // A drawing's origin and its scale. The origin of a body or a coat is the neck.
 pub data Pose { x: F64, y: F64, scale: F64 }
@@ -21,6 +27,11 @@ pub fn body_pose(rank: Rank, size: Int) -> Pose {
 // Heads grow more slowly than bodies, which is what makes the little ones look little.
 pub fn head_pose(rank: Rank, size: Int) -> Pose {
   Pose { ..body_pose(rank, size), scale: 0.86 + 0.018 * F64(size) }
+}
+
+pub fn above_head(rank: Rank, size: Int) -> Point {
+  head = head_pose(rank, size)
+  Point { x: head.x, y: head.y - 76.0 * head.scale - 16.0 }
 }
 
 pub fn coat_pose(children: Children, coat: Coat, spot: Spot) -> Pose {

@@ -16,6 +16,7 @@ pub live family = @chapter.family
 pub live story = Story.replay(@family, @moves)
 pub live game = @story.game
 pub live forecast = @draft.forecast(@family, @game)
+pub live is_choosing = @game.ending is none
 pub live scene = Scene.of(@game.turn, @game.wardrobe)
 
 pub fn choose_kind(kind: Kind) { @draft.kind = kind }
@@ -26,11 +27,13 @@ pub fn choose_room(room: Int) { @draft.room = room }
 
 // While the player is patching, choosing a cousin chooses the coat that they have on.
 pub fn choose_cousin(rank: Rank) {
+  if not @is_choosing { return }
   if @draft.kind == :patch { choose_coat(@game.wardrobe.worn[rank]) } else { @draft.cousin = rank }
 }
 
 // Unless the player is patching, choosing a coat means bringing it down.
 pub fn choose_coat(id: CoatId) {
+  if not @is_choosing { return }
   if @draft.kind == :patch {
     @draft.to_patch = id
   } else {

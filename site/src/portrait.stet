@@ -1,14 +1,24 @@
 // The family portrait, with the attic above it.
+import ./arrows { Arrow, Arrows }
 import ./chapters { Chapter }
 import ./coat_art { CoatArt }
 import ./coats { Child, Coat }
+import ./draft { Draft }
 import ./figure { Body, Head, Mood, Posed }
 import ./house
-import ./layout { body_pose, coat_pose, head_pose }
+import ./layout { Pose, body_pose, coat_pose, head_pose }
 import ./scene { Placed, Scene }
-import ./wardrobe { Children, cousin_count }
+import ./wardrobe { CoatId, Rank, cousin_count }
 
-pub view Portrait(chapter: Chapter, scene: Scene) {
+// Clicking a cousin or a coat is a shortcut. The planner has a button for each of them too.
+pub view Portrait(
+  chapter: Chapter,
+  scene: Scene,
+  draft: Draft,
+  arrows: List<Arrow>,
+  on.cousin: Rank,
+  on.coat: CoatId,
+) {
   live children = chapter.family.children_in(scene.turn)
 
   <svg
@@ -21,16 +31,39 @@ pub view Portrait(chapter: Chapter, scene: Scene) {
     <house.Parlor hue={chapter.wallpaper_hue}/>
     <house.Frame/>
     for rank in 0..cousin_count {
-      <Posed pose={body_pose(rank, @children[rank].size)}><Body look={chapter.looks[rank]}/></Posed>
-      <NamePlate x={body_pose(rank, 0).x} name={chapter.family.cousins[rank].name}/>
+      <g
+        class="sitter"
+        data-name={chapter.family.name_of(rank)}
+        class.chosen={draft.kind != :patch and draft.cousin == rank}
+        on.click={on.cousin(rank)}
+      >
+        <Posed pose={body_pose(rank, @children[rank].size)}>
+          <ellipse class="spotlight" cy="66" rx="88" ry="150"/>
+          <Body look={chapter.looks[rank]}/>
+        </Posed>
+        <NamePlate x={body_pose(rank, 0).x} name={chapter.family.name_of(rank)}/>
+      </g>
     }
-    for placed in scene.coats { <PlacedCoat placed={placed} family={@children}/> }
-    for rank in 0..cousin_count {
-      <Posed pose={head_pose(rank, @children[rank].size)}>
-        <Head look={chapter.looks[rank]} mood={mood_in(@children[rank], scene.coat_of(rank))}/>
-      </Posed>
+    for placed in scene.coats {
+      <g
+        class="coat"
+        data-color={placed.coat.color.name}
+        class.hung={placed.spot is :attic(_, _)}
+        class.chosen={draft.coat() == placed.id}
+        on.click={on.coat(placed.id)}
+      >
+        <TaggedCoat placed={placed} pose={coat_pose(@children, placed.coat, placed.spot)}/>
+      </g>
     }
+    <g class="heads">
+      for rank in 0..cousin_count {
+        <Posed pose={head_pose(rank, @children[rank].size)}>
+          <Head look={chapter.looks[rank]} mood={mood_in(@children[rank], scene.coat_of(rank))}/>
+        </Posed>
+      }
+    </g>
     <house.Washtub/>
+    <Arrows arrows={arrows}/>
   </svg>
 }
 
@@ -39,19 +72,15 @@ fn mood_in(child: Child, coat: Coat) -> Mood {
   if coat.color == child.loves { :delighted } else { :content }
 }
 
-view PlacedCoat(placed: Placed, family: Children) {
-  live pose = coat_pose(family, placed.coat, placed.spot)
-
-  <g class="coat" data-color={placed.coat.color.name}>
-    <Posed pose={@pose}>
-      if placed.spot is :attic(_, _) { <path class="hanger" d="M-26 8L0-6L26 8M0-6V-20"/> }
-      <CoatArt coat={placed.coat}/>
-      // The size tag stays the same size, however small the coat is.
-      <g transform="translate(-17 54) scale({1.0 / @pose.scale})">
-        <g class="tag"><circle r="12"/><text y="5">"{placed.coat.size}"</text></g>
-      </g>
-    </Posed>
-  </g>
+view TaggedCoat(placed: Placed, pose: Pose) {
+  <Posed pose={pose}>
+    if placed.spot is :attic(_, _) { <path class="hanger" d="M-26 8L0-6L26 8M0-6V-20"/> }
+    <CoatArt coat={placed.coat}/>
+    // The size tag stays the same size, however small the coat is.
+    <g transform="translate(-17 54) scale({1.0 / pose.scale})">
+      <g class="tag"><circle r="12"/><text y="5">"{placed.coat.size}"</text></g>
+    </g>
+  </Posed>
 }
 
 view NamePlate(x: F64, name: Str) {
