@@ -1,27 +1,39 @@
 import icons { Icon }
+import ./album { Album }
 import ./arrows { arrows_of }
 import ./cards { Cards }
 import ./ending { StoryEnd }
-import ./planner { Planner }
+import ./game { Ending }
+import ./planner { Planner, Telling }
 import ./play
 import ./portrait { Portrait }
 import ./wardrobe { youngest }
+import ./weather { Weather }
+
+var is_album_open = false
 
 view Page() {
   <div class="page">
     <TopBar/>
     <main>
       <div class="stage">
-        <div class="picture"><Picture/></div>
+        <div class="picture"><Picture key={play.chapter.title}/></div>
         <div class="charts"><Cards family={play.family} scene={play.scene}/></div>
       </div>
       <div class="side">
         <Goal/>
         <section class="sheet" aria-label="Your move" tabindex="-1">
-          if play.game.ending is some(ending) { <StoryEnd ending={ending}/> } else { <Planner/> }
+          if play.showing is some(showing) {
+            <Telling showing={showing}/>
+          } else if play.game.ending is some(ending) {
+            <StoryEnd ending={ending}/>
+          } else {
+            <Planner/>
+          }
         </section>
       </div>
     </main>
+    if @is_album_open { <Album on.close={@is_album_open = false}/> }
   </div>
 }
 
@@ -33,9 +45,22 @@ view Picture() {
     scene={play.scene}
     draft={play.draft}
     arrows={@arrows}
+    weather={weather_for(play.showing, play.game.ending)}
     on.cousin={play.choose_cousin(value)}
     on.coat={play.choose_coat(value)}
   />
+}
+
+fn weather_for(showing: play.Showing?, ending: Ending?) -> Weather {
+  if showing is some(it) {
+    return if it.frame.is_winter { :snow } else { :clear }
+  }
+
+  match ending {
+    none => :clear
+    some(:won) => :confetti
+    some(_) => :snow
+  }
 }
 
 view TopBar() {
@@ -54,6 +79,9 @@ view TopBar() {
         on.click={play.go_back_to(0)}
       >
         <Icon name={icons.rotate_ccw}/><span class="wide-only">"Start over"</span>
+      </button>
+      <button class="ghost" aria-label="Album" on.click={@is_album_open = true}>
+        <Icon name={icons.book_image}/><span class="wide-only">"Album"</span>
       </button>
     </div>
   </header>

@@ -40,7 +40,14 @@ view Victory() {
       "It can be done with {play.chapter.par}."
     }
   </p>
-  <button autofocus on.click={play.go_back_to(0)}>"Play it again"</button>
+  if play.next_chapter is some(next) {
+    <button class="primary" autofocus on.click={play.open(next)}>
+      "Pass it on to {next.title.replace("The ", "the ")}"
+    </button>
+  } else {
+    <p>"That’s the last page of the album, and the coat is still going."</p>
+  }
+  <button on.click={play.go_back_to(0)}>"Play it again"</button>
 }
 
 view Setback(title: Str, children: view()) {

@@ -26,7 +26,7 @@ pub type Ending = won | someone_cold | red_too_small | out_of_years
 pub type Game {
   pub readonly turn: Int = 0,
   pub readonly wardrobe: Wardrobe,
-  pub readonly purchases: Int = 0,
+  pub readonly purchases: Size = 0,
   pub readonly ending: Ending? = none,
 }
 

@@ -16,8 +16,8 @@ pub view Attic() {
   <path d="M150 12q14 16 28 0M420 12q20 14 40 0M740 12q14 16 28 0" fill="#fff"/>
 }
 
-pub view Washtub() {
-  <g fill="#fff" stroke="#cfe2ee">
+pub view Washtub(is_busy: Bool) {
+  <g class="suds" class.busy={is_busy} fill="#fff" stroke="#cfe2ee">
     <circle cx="118" cy="96" r="12"/>
     <circle cx="140" cy="92" r="14"/>
     <circle cx="186" cy="94" r="13"/>

@@ -43,6 +43,11 @@ pub fn coat_pose(children: Children, coat: Coat, spot: Spot) -> Pose {
       room = children[rank].room_in(coat).clamp(-2, 2)
       Pose { ..body, scale: body.scale * (1.0 + F64(room) * if room < 0 { 0.13 } else { 0.09 }) }
     }
+    :above(rank) => {
+      body = body_pose(rank, children[rank].size)
+      Pose { x: body.x, y: body.y - 170.0, scale: 0.7 }
+    }
+    :wash => Pose { x: 162.0, y: 34.0, scale: 0.22 + 0.04 * F64(coat.size) }
     :attic(hook, hooks) => {
       gap = min(88.0, 640.0 / F64(hooks))
       Pose { x: 304.0 + gap * F64(hook), y: 46.0, scale: 0.4 + 0.017 * F64(coat.size) }

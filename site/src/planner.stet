@@ -70,7 +70,22 @@ view Preview(entry: Entry) {
   </p>
 }
 
-pub view Lines(lines: List<Line>) {
+// Takes the planner's place while a year is acted out, and tells it as it goes.
+pub view Telling(showing: play.Showing) {
+  live year = play.family.first_year + showing.entry.before.turn
+
+  <header>
+    <h2>
+      if showing.frame.is_winter { "Winter {@year}" } else { "Autumn {@year}" }
+    </h2>
+    <button class="small" autofocus on.click={play.skip_ahead()}>
+      <Icon name={icons.fast_forward}/>"Skip ahead"
+    </button>
+  </header>
+  <Lines lines={lines_of(play.family, showing.entry)[..showing.frame.lines]}/>
+}
+
+view Lines(lines: List<Line>) {
   <ol class="lines">
     for i, line in lines key i {
       <li>

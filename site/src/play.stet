@@ -1,23 +1,34 @@
 // The game that's on the page. Only the functions here change it.
-import ./chapters { chapters }
+import storage
+import ./chapters { Chapter, chapters }
 import ./coats { Color }
 import ./draft { Draft, Kind }
+import ./frames { Frame, frames_of }
 import ./game { Move }
+import ./progress { Progress, Record }
 import ./scene { Scene }
-import ./story { Story }
+import ./story { Entry, Story }
 import ./wardrobe { CoatId, Rank }
 
-var moves = List<Move>()
+live saved = storage.slot("hand-me-down-coats", Progress {}, on.outside_change: clear_desk())
 
 pub var draft = Draft {}
 
-pub live chapter = chapters[0]
+// The year that's being acted out, and how far that has got.
+pub data Showing { entry: Entry, frame: Frame }
+
+pub var showing: Showing? = none
+
+pub live progress = @saved.value
+live position = chapters.find_where(it => it.family.first_year == @progress.open_year) else 0
+pub live chapter = chapters[@position]
+pub live next_chapter = chapters.get(@position + 1)
 pub live family = @chapter.family
-pub live story = Story.replay(@family, @moves)
+pub live story = Story.replay(@family, @progress.record_of(@family.first_year).moves)
 pub live game = @story.game
 pub live forecast = @draft.forecast(@family, @game)
-pub live is_choosing = @game.ending is none
-pub live scene = Scene.of(@game.turn, @game.wardrobe)
+pub live is_choosing = @game.ending is none and @showing is none
+pub live scene = @showing?.frame.scene else Scene.of(@game.turn, @game.wardrobe)
 
 pub fn choose_kind(kind: Kind) { @draft.kind = kind }
 
@@ -43,8 +54,26 @@ pub fn choose_coat(id: CoatId) {
 }
 
 pub fn make_move() {
-  :ready(entry) = @forecast else return
+  :ready(ready) = @forecast else return
+  entry = copy ready
   set_moves(@story.moves() + [entry.move])
+  act_out(entry)
+}
+
+action act_out(entry: Entry) {
+  restart if running
+
+  for frame in frames_of(entry) {
+    @showing = Showing { entry, frame }
+    await sleep(frame.hold)
+  }
+
+  @showing = none
+}
+
+pub fn skip_ahead() {
+  act_out.stop()
+  @showing = none
 }
 
 // Takes back every move from that turn on.
@@ -55,6 +84,21 @@ pub fn undo() {
 }
 
 fn set_moves(moves: List<Move>) {
-  @moves = moves
+  first_year = @family.first_year
+  outcome = Story.replay(@family, moves).game
+  won_with: Size? = if outcome.ending == :won { outcome.purchases } else { none }
+  @saved.change(it => it.records.get_or_insert(first_year, Record {}).update(moves, won_with))
+  clear_desk()
+}
+
+pub fn open(chapter: Chapter) {
+  first_year = chapter.family.first_year
+  @saved.change(it => it.open_year = first_year)
+  clear_desk()
+}
+
+// Drops whatever belonged to the position that was showing before.
+fn clear_desk() {
+  skip_ahead()
   @draft = Draft {}
 }

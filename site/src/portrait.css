@@ -12,6 +12,9 @@ text { font-family: var(--font-heading); font-weight: 700; text-anchor: middle; 
 .sitter.chosen .plate text { fill: #fff; }
 .hung:hover, .coat.chosen { filter: drop-shadow(0 0 3px #fff) drop-shadow(0 0 7px #fff3a8); }
 
+.dusk { fill: #1f3f78; opacity: 0; transition: opacity 500ms; }
+.dusk.fallen { opacity: 0.5; }
+
 .hanger { fill: none; stroke: #3f2923; stroke-width: 4; stroke-linecap: round; }
 .tag circle { fill: #fffaf0; stroke: #3a2a22; stroke-width: 1.2; }
 .tag text { font: 700 15px var(--font-sans); }

@@ -9,6 +9,7 @@ import ./house
 import ./layout { Pose, body_pose, coat_pose, head_pose }
 import ./scene { Placed, Scene }
 import ./wardrobe { CoatId, Rank, cousin_count }
+import ./weather { Flurry, Weather }
 
 // Clicking a cousin or a coat is a shortcut. The planner has a button for each of them too.
 pub view Portrait(
@@ -16,6 +17,7 @@ pub view Portrait(
   scene: Scene,
   draft: Draft,
   arrows: List<Arrow>,
+  weather: Weather,
   on.cousin: Rank,
   on.coat: CoatId,
 ) {
@@ -29,12 +31,14 @@ pub view Portrait(
   >
     <house.Attic/>
     <house.Parlor hue={chapter.wallpaper_hue}/>
+    <rect class="dusk" class.fallen={weather == :snow} y="140" width="1000" height="430"/>
     <house.Frame/>
     for rank in 0..cousin_count {
       <g
         class="sitter"
         data-name={chapter.family.name_of(rank)}
         class.chosen={draft.kind != :patch and draft.cousin == rank}
+        role="presentation"
         on.click={on.cousin(rank)}
       >
         <Posed pose={body_pose(rank, @children[rank].size)}>
@@ -50,6 +54,7 @@ pub view Portrait(
         data-color={placed.coat.color.name}
         class.hung={placed.spot is :attic(_, _)}
         class.chosen={draft.coat() == placed.id}
+        role="presentation"
         on.click={on.coat(placed.id)}
       >
         <TaggedCoat placed={placed} pose={coat_pose(@children, placed.coat, placed.spot)}/>
@@ -62,7 +67,8 @@ pub view Portrait(
         </Posed>
       }
     </g>
-    <house.Washtub/>
+    <house.Washtub is_busy={scene.coats.any(it => it.spot == :wash)}/>
+    <Flurry weather={weather}/>
     <Arrows arrows={arrows}/>
   </svg>
 }

@@ -2,7 +2,8 @@
 import ./coats { Coat }
 import ./wardrobe { CoatId, Rank, Wardrobe }
 
-pub type Spot = on(Rank) | attic(hook: Int, hooks: Int)
+// A coat is only in the wash, or above the cousin it was bought for, while a move is acted out.
+pub type Spot = on(Rank) | attic(hook: Int, hooks: Int) | wash | above(Rank)
 
 pub data Placed { key id: CoatId, coat: Coat, spot: Spot }
 

@@ -1,0 +1,67 @@
+// The album, from which a chapter is opened.
+import widgets/dialog
+import ./chapters { Chapter, chapters }
+import ./coat_art { CoatArt }
+import ./ending { Stars }
+import ./figure { Body, Head, Posed }
+import ./layout { body_pose, coat_pose, head_pose }
+import ./play
+import ./progress { Progress }
+
+pub view Album(on.close) {
+  live stars = chapters.sum(chapter => stars_in(chapter, play.progress))
+
+  <dialog.Dialog class="album" aria-label="The family album" on.close={on.close()}>
+    <header>
+      <h2>"The family album"</h2>
+      <span class="total">"{@stars} of {chapters.size * 3} stars"</span>
+      <button class="ghost" on.click={on.close()}>"Close"</button>
+    </header>
+    <div class="photos">
+      for chapter in chapters key chapter.title {
+        <button
+          class="photo plain"
+          aria-label={chapter.title}
+          aria-current={chapter.title == play.chapter.title}
+          on.click={
+            play.open(chapter)
+            on.close()
+          }
+        >
+          <Snapshot chapter={chapter}/>
+          <b>"{chapter.title}, {chapter.family.first_year}"</b>
+          <span class="facts">
+            <small>"{chapter.family.years()} years · par {chapter.par}"</small>
+            <Stars count={stars_in(chapter, play.progress)}/>
+          </span>
+        </button>
+      }
+    </div>
+  </dialog.Dialog>
+}
+
+fn stars_in(chapter: Chapter, progress: Progress) -> Int {
+  chapter.stars_for(progress.record_of(chapter.family.first_year).best else return 0)
+}
+
+// The cousins in their first year, standing closer together than they do in the portrait.
+view Snapshot(chapter: Chapter) {
+  live children = chapter.family.children_in(0)
+
+  <svg viewBox="0 180 640 370" aria-hidden="true">
+    <rect y="180" width="640" height="370" fill="hsl({chapter.wallpaper_hue} 30% 80%)"/>
+    <rect y="495" width="640" height="55" fill="#b98a5e"/>
+    for rank, cousin in chapter.family.cousins key rank {
+      size = @children[rank].size
+      <g transform="translate({-16 - 78 * rank} 0)">
+        <Posed pose={body_pose(rank, size)}><Body look={chapter.looks[rank]}/></Posed>
+        <Posed pose={coat_pose(@children, cousin.coat, :on(rank))}>
+          <CoatArt coat={cousin.coat}/>
+        </Posed>
+        <Posed pose={head_pose(rank, size)}>
+          <Head look={chapter.looks[rank]} mood={:content}/>
+        </Posed>
+      </g>
+    }
+  </svg>
+}
