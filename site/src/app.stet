@@ -4,6 +4,7 @@ import ./arrows { arrows_of }
 import ./cards { Cards }
 import ./ending { StoryEnd }
 import ./game { Ending }
+import ./hint { Hint }
 import ./planner { Planner, Telling }
 import ./play
 import ./portrait { Portrait }
@@ -69,6 +70,14 @@ view TopBar() {
   <header>
     <h1>"Hand Me Down Coats"</h1>
     <div class="tools">
+      <button
+        class="ghost"
+        aria-label="Hint"
+        disabled={play.game.ending == :won}
+        on.click={play.ask_grandmother()}
+      >
+        <Icon name={icons.lightbulb}/><span class="wide-only">"Hint"</span>
+      </button>
       <button class="ghost" aria-label="Undo" disabled={@is_unplayed} on.click={play.undo()}>
         <Icon name={icons.undo_2}/><span class="wide-only">"Undo"</span>
       </button>
@@ -101,6 +110,12 @@ view Goal() {
       "Keep everyone warm, and get Grandmother’s " <b>"red coat"</b>
       " onto {@family.name_of(youngest)} by {@family.first_year + @family.years() - 1}."
     </p>
-    if play.story.entries.is_empty() { <p class="blurb">{play.chapter.blurb}</p> }
+    <div role="status">
+      if play.hint is some(advice) {
+        <Hint advice={advice}/>
+      } else if play.story.entries.is_empty() {
+        <p class="blurb">{play.chapter.blurb}</p>
+      }
+    </div>
   </section>
 }

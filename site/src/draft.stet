@@ -23,6 +23,19 @@ pub data Draft {
   from_attic: CoatId? = none,
 }
 
+// The choices that make up a move.
+pub fn Draft.of(family: Family, turn: Int, move: Move) -> Draft {
+  match move {
+    :buy(cousin, color, size) => Draft {
+      cousin,
+      color,
+      room: size - family.cousins[cousin].sizes[turn],
+    }
+    :patch(id) => Draft { kind: :patch, to_patch: id }
+    :bring_down(id, cousin) => Draft { kind: :attic, cousin, from_attic: id }
+  }
+}
+
 // Until a color is chosen, it's the first in the shop that the cousin would wear.
 pub fn Draft.color_in(self, family: Family) -> Color? {
   if @color is some(color) { return color }

@@ -1,5 +1,6 @@
 // The game that's on the page. Only the functions here change it.
 import storage
+import ./advice { Advice, advise }
 import ./chapters { Chapter, chapters }
 import ./coats { Color }
 import ./draft { Draft, Kind }
@@ -13,6 +14,7 @@ import ./wardrobe { CoatId, Rank }
 live saved = storage.slot("hand-me-down-coats", Progress {}, on.outside_change: clear_desk())
 
 pub var draft = Draft {}
+pub var hint: Advice? = none
 
 // The year that's being acted out, and how far that has got.
 pub data Showing { entry: Entry, frame: Frame }
@@ -76,6 +78,13 @@ pub fn skip_ahead() {
   @showing = none
 }
 
+// A move that she suggests is filled in, for the player to look over.
+pub fn ask_grandmother() {
+  skip_ahead()
+  @hint = advise(@family, @story)
+  if @hint is some(:suggest(entry, _)) { @draft = Draft.of(@family, @game.turn, entry.move) }
+}
+
 // Takes back every move from that turn on.
 pub fn go_back_to(turn: Int) { set_moves(@story.moves()[..turn]) }
 
@@ -100,5 +109,6 @@ pub fn open(chapter: Chapter) {
 // Drops whatever belonged to the position that was showing before.
 fn clear_desk() {
   skip_ahead()
+  @hint = none
   @draft = Draft {}
 }
