@@ -2,6 +2,7 @@ import icons { Icon }
 import ./album { Album }
 import ./arrows { arrows_of }
 import ./cards { Cards }
+import ./diary { Diary }
 import ./ending { StoryEnd }
 import ./game { Ending }
 import ./hint { Hint }
@@ -32,6 +33,7 @@ view Page() {
             <Planner/>
           }
         </section>
+        <Diary/>
       </div>
     </main>
     if @is_album_open { <Album on.close={@is_album_open = false}/> }

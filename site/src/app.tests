@@ -313,3 +313,16 @@ test "Grandmother says when par is out of reach, and when a year has to be taken
   tab.click("Hint")
   expect tab.texts(css(".hint"))[0].contains("The best you can do now is 2 coats bought.")
 }
+
+test "the diary lists each year, and goes back to any of them" {
+  tab = open_tab("/")
+  expect tab.count(css(".diary")) == 0
+  win_at_par(tab)
+  expect tab.texts(css(".diary span")) == [
+    "Ada gets a new brown 9. 4 hand-me-downs follow.",
+    "The attic’s green 11 is patched for 6 more winters.",
+    "Ada gets the green 11 from the attic. 2 hand-me-downs follow.",
+  ]
+  tab.click("Go back to 1952")
+  expect tab.is_visible("Autumn 1952") and tab.texts(css(".diary button")) == ["1951"]
+}

@@ -1,0 +1,28 @@
+// The years so far, each of which can be gone back to.
+import ./play
+import ./story { Entry }
+import ./words { headline }
+
+pub view Diary() {
+  if play.story.entries.is_empty() { return }
+  <ol class="diary" aria-label="The years so far">
+    for turn, entry in play.story.entries key turn {
+      year = play.family.first_year + turn
+      <li>
+        <button class="link" aria-label="Go back to {year}" on.click={play.go_back_to(turn)}>
+          "{year}"
+        </button>
+        <span>"{headline(play.family, entry)}{knock_on(entry)}"</span>
+      </li>
+    }
+  </ol>
+}
+
+fn knock_on(entry: Entry) -> Text {
+  others = entry.year.chain.size - 1
+  if others > 0 {
+    " {others.with_noun("hand-me-down follows", "hand-me-downs follow")}."
+  } else {
+    ""
+  }
+}
