@@ -32,8 +32,13 @@ main {
   .charts { order: 1; }
 }
 
+@media (max-width: 760px) {
+  h1 { font-size: 1.15rem; }
+  .tools button { padding-inline: 9px; }
+  .word { display: none; }
+}
+
 /* On a phone the portrait stays in sight, so that a move can be watched from its button. */
 @media (max-width: 600px) and (min-height: 600px) {
-  h1 { font-size: 1.15rem; }
   .picture { position: sticky; top: 0; z-index: 1; padding: 4px 0; background: var(--paper); }
 }

@@ -1,10 +1,13 @@
 import icons { Icon }
+import widgets/shortcuts
 import ./album { Album }
 import ./arrows { arrows_of }
 import ./cards { Cards }
+import ./commands { Shortcut, commands_for }
 import ./diary { Diary }
 import ./ending { StoryEnd }
 import ./game { Ending }
+import ./help { Help }
 import ./hint { Hint }
 import ./planner { Planner, Telling }
 import ./play
@@ -13,9 +16,14 @@ import ./wardrobe { youngest }
 import ./weather { Weather }
 
 var is_album_open = false
+var is_help_open = false
+var keyboard = shortcuts.Listener()
 
 view Page() {
-  <div class="page">
+  <div
+    class="page"
+    on.keydown={if @keyboard.press(event, commands_for(play.family)) is some(it) { run(it) }}
+  >
     <TopBar/>
     <main>
       <div class="stage">
@@ -37,7 +45,19 @@ view Page() {
       </div>
     </main>
     if @is_album_open { <Album on.close={@is_album_open = false}/> }
+    if @is_help_open { <Help on.close={@is_help_open = false}/> }
   </div>
+}
+
+fn run(shortcut: Shortcut) {
+  match shortcut {
+    :cousin(rank) => play.choose_cousin(rank)
+    :kind(kind) => play.choose_kind(kind)
+    :make_move => if play.showing is none { play.make_move() } else { play.skip_ahead() }
+    :hint => play.ask_grandmother()
+    :undo => play.undo()
+    :help => @is_help_open = true
+  }
 }
 
 view Picture() {
@@ -72,30 +92,29 @@ view TopBar() {
   <header>
     <h1>"Hand Me Down Coats"</h1>
     <div class="tools">
-      <button
-        class="ghost"
-        aria-label="Hint"
+      <Tool
+        label="Hint"
+        icon={icons.lightbulb}
         disabled={play.game.ending == :won}
         on.click={play.ask_grandmother()}
-      >
-        <Icon name={icons.lightbulb}/><span class="wide-only">"Hint"</span>
-      </button>
-      <button class="ghost" aria-label="Undo" disabled={@is_unplayed} on.click={play.undo()}>
-        <Icon name={icons.undo_2}/><span class="wide-only">"Undo"</span>
-      </button>
-      <button
-        class="ghost"
-        aria-label="Start over"
+      />
+      <Tool label="Undo" icon={icons.undo_2} disabled={@is_unplayed} on.click={play.undo()}/>
+      <Tool
+        label="Start over"
+        icon={icons.rotate_ccw}
         disabled={@is_unplayed}
         on.click={play.go_back_to(0)}
-      >
-        <Icon name={icons.rotate_ccw}/><span class="wide-only">"Start over"</span>
-      </button>
-      <button class="ghost" aria-label="Album" on.click={@is_album_open = true}>
-        <Icon name={icons.book_image}/><span class="wide-only">"Album"</span>
-      </button>
+      />
+      <Tool label="Album" icon={icons.book_image} on.click={@is_album_open = true}/>
+      <Tool label="How to play" icon={icons.circle_question_mark} on.click={@is_help_open = true}/>
     </div>
   </header>
+}
+
+view Tool(label: Str, icon: icons.Drawing, ...button) {
+  <button class="ghost" aria-label={label} ...>
+    <Icon name={icon}/><span class="word">{label}</span>
+  </button>
 }
 
 view Goal() {

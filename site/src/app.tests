@@ -326,3 +326,23 @@ test "the diary lists each year, and goes back to any of them" {
   tab.click("Go back to 1952")
   expect tab.is_visible("Autumn 1952") and tab.texts(css(".diary button")) == ["1951"]
 }
+
+test "a year can be played from the keyboard, and a key pressed again doesn't play another" {
+  tab = open_tab("/")
+  for key in ["p", "3"] { tab.press(key) }
+  expect tab.texts(css(".lines .line")) == ["Cora’s green 7 is patched for 6 more winters."]
+  for key in ["b", "1", "w", "w", "w", "w"] { tab.press(key) }
+  expect tab.is_visible("Autumn 1952") and worn(tab)[0] == "brown 8"
+  for key in ["u", "u", "h", "w", "w"] { tab.press(key) }
+  expect tab.is_visible("Autumn 1952") and tab.count(css(".diary li")) == 1
+}
+
+test "the rules open over the game, which takes no keys meanwhile" {
+  tab = open_tab("/")
+  buy_for_ada(tab)
+  tab.press("?")
+  expect tab.is_visible("Hand-me-downs")
+  tab.press("u")
+  tab.press("escape")
+  expect not tab.is_visible("Hand-me-downs") and tab.is_visible("Autumn 1952")
+}

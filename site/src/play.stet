@@ -32,7 +32,9 @@ pub live forecast = @draft.forecast(@family, @game)
 pub live is_choosing = @game.ending is none and @showing is none
 pub live scene = @showing?.frame.scene else Scene.of(@game.turn, @game.wardrobe)
 
-pub fn choose_kind(kind: Kind) { @draft.kind = kind }
+pub fn choose_kind(kind: Kind) {
+  if @is_choosing { @draft.kind = kind }
+}
 
 pub fn choose_color(color: Color) { @draft.color = color }
 
