@@ -1,4 +1,10 @@
-.page { max-width: 1440px; margin: 0 auto; padding: 0 20px 20px; }
+/* The portrait gives up width so that it and the cards fit in the window together. */
+.page {
+  --stage-width: clamp(730px, (100dvh - 300px) * 1000 / 570, 1280px);
+  max-width: calc(var(--stage-width) + 440px);
+  margin: 0 auto;
+  padding: 0 20px 20px;
+}
 
 header { display: flex; align-items: center; justify-content: space-between; min-height: 52px; }
 h1 { margin: 0; color: var(--primary-text); font-size: 1.6rem; font-style: italic; }
@@ -6,15 +12,14 @@ h2 { margin: 0; font-size: 1.2rem; }
 p { margin: 0; }
 .tools { display: flex; }
 
-/* The portrait gives up width so that it and the cards fit in the window together. */
 main {
   display: grid;
-  grid-template-columns: minmax(0, max(740px, (100dvh - 272px) * 1000 / 570)) 380px;
-  justify-content: center;
+  grid-template-columns: minmax(0, 1fr) 380px;
   align-items: start;
   gap: 20px;
 }
 
+.charts { container-type: inline-size; }
 .side, .sheet { display: grid; gap: 10px; }
 .side { font-size: 0.875rem; }
 .sheet { padding: 12px 14px 14px; border: 1px solid var(--rule); border-radius: var(--radius); background: var(--sheet); outline: none; }
@@ -28,8 +33,9 @@ main {
 @media (max-width: 1060px) {
   .page { padding-inline: 10px; }
   main { display: flex; flex-direction: column; align-items: stretch; gap: 10px; max-width: 760px; margin: 0 auto; }
-  .stage { display: contents; }
+  .stage, .side { display: contents; }
   .charts { order: 1; }
+  .years { order: 2; }
 }
 
 @media (max-width: 760px) {

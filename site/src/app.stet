@@ -41,7 +41,7 @@ view Page() {
             <Planner/>
           }
         </section>
-        <Diary/>
+        <div class="years"><Diary/></div>
       </div>
     </main>
     if @is_album_open { <Album on.close={@is_album_open = false}/> }

@@ -319,9 +319,9 @@ test "the diary lists each year, and goes back to any of them" {
   expect tab.count(css(".diary")) == 0
   win_at_par(tab)
   expect tab.texts(css(".diary span")) == [
-    "Ada gets a new brown 9. 4 hand-me-downs follow.",
+    "Ada gets a new brown 9. 4 coats handed on.",
     "The attic’s green 11 is patched for 6 more winters.",
-    "Ada gets the green 11 from the attic. 2 hand-me-downs follow.",
+    "Ada gets the green 11 from the attic. 2 coats handed on.",
   ]
   tab.click("Go back to 1952")
   expect tab.is_visible("Autumn 1952") and tab.texts(css(".diary button")) == ["1951"]
@@ -345,4 +345,27 @@ test "the rules open over the game, which takes no keys meanwhile" {
   tab.press("u")
   tab.press("escape")
   expect not tab.is_visible("Hand-me-downs") and tab.is_visible("Autumn 1952")
+}
+
+test "the longest story fits a small phone, and a short window keeps the button in reach" {
+  set_time_limit(120s)
+  tab = open_tab("/")
+  tab.click("Album")
+  tab.click("The Riveras")
+  tab.click("Patch")
+  tab.resize(340, 700)
+  expect not tab.overflows_horizontally(css("html"))
+
+  tab.click("Album")
+  tab.click("The Hartleys")
+  tab.resize(1280, 600)
+  tab.press("1")
+  button = tab.bounding_box(buy)
+  expect button.y + button.height <= 600.0
+}
+
+test "random play never breaks the page" {
+  set_time_limit(120s)
+  tab = open_tab("/")
+  tab.run_random_steps(120)
 }

@@ -9,23 +9,23 @@
 
 .cousin {
   margin: 0;
-  padding: 8px 10px;
+  padding: 8px 0.7em;
   border: 1px solid var(--rule);
   border-top: 4px solid var(--cloth);
   border-radius: var(--radius);
   background: var(--sheet);
-  font-size: 0.8125rem;
+  font-size: clamp(0.66rem, 1.52cqw, 0.95rem);
   line-height: 1.4;
 }
 
 header, .wearing { display: flex; flex-wrap: wrap; align-items: baseline; justify-content: space-between; }
 h2 { margin: 0; font-size: 1.15rem; }
 p { margin: 0; }
-small { color: var(--muted-foreground); }
+small { font-size: 1em; color: var(--muted-foreground); }
 .chilly { color: var(--frost); font-weight: 700; }
 .chilly :global(svg) { margin-right: 2px; }
 
-.chart { display: block; width: 100%; max-height: 100px; margin-bottom: 4px; }
+.chart { display: block; width: 100%; max-height: 116px; margin-bottom: 4px; }
 .chart text { text-anchor: middle; fill: var(--muted-foreground); }
 .chart rect { fill: none; stroke: var(--muted-foreground); stroke-dasharray: 2 2; }
 .chart .axis { font-size: 10px; text-anchor: start; }
@@ -49,6 +49,6 @@ small { color: var(--muted-foreground); }
 
 @media (max-width: 720px) {
   .cards { grid-template-columns: 1fr; }
-  .cousin { display: grid; grid-template-columns: 1fr 46%; column-gap: 14px; align-items: center; }
-  .chart { grid-area: 1 / 2 / 4 / 3; margin: 0; }
+  .cousin { display: grid; grid-template-columns: 1fr 46%; column-gap: 14px; font-size: 0.8125rem; align-items: center; }
+  .chart { grid-area: 1 / 2 / 4 / 3; max-height: 92px; margin: 0; }
 }

@@ -42,7 +42,7 @@ pub const chapters: List<Chapter> = [
   },
   Chapter {
     title: "The Okafors",
-    blurb: "There are two good coats in the attic, and money for just one more.",
+    blurb: "There are two coats in the attic, and one more should be enough.",
     par: 1,
     wallpaper_hue: 42,
     looks: [

@@ -2,7 +2,7 @@
 .choices + .choices { margin-top: 6px; }
 .label { margin: 0; color: var(--muted-foreground); font-size: 0.8125rem; }
 .options { display: flex; flex-wrap: wrap; gap: 4px; }
-.options:has(.tile) { display: grid; grid-template-columns: repeat(5, minmax(0, 1fr)); }
+.options:has(.tile) { display: grid; grid-template-columns: repeat(auto-fill, minmax(55px, 1fr)); }
 
 button { flex: 1; gap: 4px; padding-inline: 4px; border: 1px solid var(--rule); background: transparent; color: var(--foreground); }
 button:hover { background: var(--paper); }
@@ -12,5 +12,5 @@ button[aria-pressed="true"] {
   box-shadow: 0 0 0 1px var(--primary-text);
 }
 
-.tile { flex-direction: column; gap: 1px; height: auto; padding: 5px 0; font-size: 0.75rem; line-height: 1.15; }
+.tile { flex-direction: column; gap: 1px; height: auto; padding: 5px 0; font-size: 0.6875rem; line-height: 1.2; }
 .tile small { color: var(--muted-foreground); font-size: 0.6875rem; }

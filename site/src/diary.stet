@@ -20,9 +20,5 @@ pub view Diary() {
 
 fn knock_on(entry: Entry) -> Text {
   others = entry.year.chain.size - 1
-  if others > 0 {
-    " {others.with_noun("hand-me-down follows", "hand-me-downs follow")}."
-  } else {
-    ""
-  }
+  if others > 0 { " {others.with_noun("coat", "coats")} handed on." } else { "" }
 }

@@ -41,6 +41,7 @@ view Victory() {
     }
   </p>
   if play.next_chapter is some(next) {
+    <p class="muted">"When it’s outgrown, Grandmother will let the seams out again."</p>
     <button class="primary" autofocus on.click={play.open(next)}>
       "Pass it on to {next.title.replace("The ", "the ")}"
     </button>

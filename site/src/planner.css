@@ -28,4 +28,7 @@ small, .need { color: var(--muted-foreground); }
 }
 .outlook.bad { background: light-dark(#dfecfa, #1d3148); color: var(--frost); }
 
+/* A long chain mustn't push the outlook or the button out of the window. */
+.decision { display: grid; gap: 8px; margin: -8px 0; padding-bottom: 8px; background: var(--sheet); }
+.decision.ready { position: sticky; bottom: 0; }
 .go { min-height: 44px; font-size: 1rem; }

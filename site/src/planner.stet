@@ -44,12 +44,21 @@ pub view Planner() {
     match play.forecast {
       :unfinished => <p class="prompt">{play.draft.kind.prompt}</p>
       :refused(reason) => <p class="refusal">{reason}</p>
-      :ready(entry) => <Preview entry={entry}/>
+      :ready(entry) => <Lines lines={lines_of(play.family, entry)}/>
     }
   </div>
-  <button class="go primary" disabled={play.forecast is not :ready(_)} on.click={play.make_move()}>
-    "{play.draft.kind.verb}, and let winter come"
-  </button>
+  <div class="decision" class.ready={play.forecast is :ready(_)}>
+    <div aria-live="polite">
+      if play.forecast is :ready(entry) { <Outlook entry={entry}/> }
+    </div>
+    <button
+      class="go primary"
+      disabled={play.forecast is not :ready(_)}
+      on.click={play.make_move()}
+    >
+      "{play.draft.kind.verb}, and let winter come"
+    </button>
+  </div>
 }
 
 fn icon_for(kind: Kind) -> icons.Drawing {
@@ -60,14 +69,10 @@ fn icon_for(kind: Kind) -> icons.Drawing {
   }
 }
 
-view Preview(entry: Entry) {
-  <Lines lines={lines_of(play.family, entry)}/>
-  <p
-    class="outlook"
-    class.bad={entry.after.ending is some(:someone_cold | :red_too_small | :out_of_years)}
-  >
-    {outlook(play.family, entry)}
-  </p>
+view Outlook(entry: Entry) {
+  is_bad = entry.after.ending is some(ending) and ending != :won
+
+  <p class="outlook" class.bad={is_bad}>{outlook(play.family, entry)}</p>
 }
 
 // Takes the planner's place while a year is acted out, and tells it as it goes.
