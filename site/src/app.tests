@@ -235,7 +235,7 @@ test "opening another chapter drops the move that was being chosen or acted out"
   tab.click(buy)
   tab.click("Album")
   tab.click("The Rossis")
-  expect tab.is_visible("Autumn 1965") and worn(tab)[0] == "red 9"
+  expect tab.is_visible("Autumn 1965") and worn(tab)[0] == "red 10"
   tab.click("For Gina")
   tab.click("Album")
   tab.click("The Parks")

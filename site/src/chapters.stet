@@ -80,13 +80,13 @@ pub const chapters: List<Chapter> = [
     family: Family {
       first_year: 1965,
       cousins: [
-        cousin("Gina", [9, 10, 11, 12, 12], :yellow, [:green, :brown], coat(:red, 9, 5)),
-        cousin("Marco", [7, 7, 7, 8, 8], :brown, [:green], coat(:blue, 8, 5)),
-        cousin("Luca", [7, 7, 7, 8, 8], :green, [:brown], coat(:purple, 6, 4)),
-        cousin("Rosa", [5, 6, 6, 6, 7], :red, [:yellow, :brown], coat(:blue, 5, 2)),
-        cousin("Nino", [2, 2, 2, 3, 3], :red, [:purple], coat(:yellow, 1, 2)),
+        cousin("Gina", [10, 11, 12, 13, 13], :yellow, [:green, :brown], coat(:red, 10, 5)),
+        cousin("Marco", [8, 8, 8, 9, 9], :brown, [:green], coat(:blue, 9, 5)),
+        cousin("Luca", [8, 8, 8, 9, 9], :green, [:brown], coat(:purple, 7, 4)),
+        cousin("Rosa", [6, 7, 7, 7, 8], :red, [:yellow, :brown], coat(:blue, 6, 2)),
+        cousin("Nino", [3, 3, 3, 4, 4], :red, [:purple], coat(:yellow, 2, 2)),
       ],
-      attic: [coat(:blue, 9, 1), coat(:green, 10, 2)],
+      attic: [coat(:blue, 10, 1), coat(:green, 11, 2)],
       shop: [:green, :purple, :brown],
     },
   },
@@ -155,13 +155,13 @@ pub const chapters: List<Chapter> = [
     family: Family {
       first_year: 1991,
       cousins: [
-        cousin("Asha", [10, 10, 10, 11, 12, 13, 13], :blue, [:yellow, :brown], coat(:green, 10, 5)),
-        cousin("Ravi", [7, 7, 8, 9, 10, 11, 11], :blue, [:green, :purple], coat(:yellow, 7, 1)),
-        cousin("Kiran", [5, 6, 7, 7, 7, 8, 8], :yellow, [:purple, :brown], coat(:green, 5, 5)),
-        cousin("Dev", [3, 3, 3, 5, 7, 8, 8], :green, [:red], coat(:brown, 3, 4)),
-        cousin("Mira", [2, 2, 3, 3, 4, 6, 8], :red, [:blue], coat(:purple, 1, 4)),
+        cousin("Asha", [11, 11, 11, 12, 13, 14, 14], :blue, [:yellow, :brown], coat(:green, 11, 5)),
+        cousin("Ravi", [8, 8, 9, 10, 11, 12, 12], :blue, [:green, :purple], coat(:yellow, 8, 1)),
+        cousin("Kiran", [6, 7, 8, 8, 8, 9, 9], :yellow, [:purple, :brown], coat(:green, 6, 5)),
+        cousin("Dev", [4, 4, 4, 6, 8, 9, 9], :green, [:red], coat(:brown, 4, 4)),
+        cousin("Mira", [3, 3, 4, 4, 5, 7, 9], :red, [:blue], coat(:purple, 2, 4)),
       ],
-      attic: [coat(:red, 12, 6), coat(:yellow, 10, 6)],
+      attic: [coat(:red, 13, 6), coat(:yellow, 11, 6)],
       shop: [:purple, :brown],
     },
   },
@@ -205,13 +205,19 @@ pub const chapters: List<Chapter> = [
     family: Family {
       first_year: 2014,
       cousins: [
-        cousin("Luz", [11, 11, 11, 12, 12, 12, 13, 13], :blue, [:green, :brown], coat(:red, 13, 6)),
-        cousin("Mateo", [8, 8, 8, 9, 9, 11, 11, 11], :purple, [:blue, :green], coat(:purple, 8, 4)),
-        cousin("Inés", [5, 6, 7, 8, 8, 8, 9, 10], :yellow, [:blue], coat(:yellow, 6, 5)),
-        cousin("Teo", [4, 4, 4, 5, 5, 6, 6, 7], :blue, [:red], coat(:brown, 5, 2)),
-        cousin("Sol", [2, 2, 3, 4, 5, 5, 5, 7], :red, [:yellow], coat(:brown, 1, 6)),
+        cousin("Luz", [12, 12, 12, 13, 13, 13, 14, 14], :blue, [:green, :brown], coat(:red, 14, 6)),
+        cousin(
+          "Mateo",
+          [9, 9, 9, 10, 10, 12, 12, 12],
+          :purple,
+          [:blue, :green],
+          coat(:purple, 9, 4),
+        ),
+        cousin("Inés", [6, 7, 8, 9, 9, 9, 10, 11], :yellow, [:blue], coat(:yellow, 7, 5)),
+        cousin("Teo", [5, 5, 5, 6, 6, 7, 7, 8], :blue, [:red], coat(:brown, 6, 2)),
+        cousin("Sol", [3, 3, 4, 5, 6, 6, 6, 8], :red, [:yellow], coat(:brown, 2, 6)),
       ],
-      attic: [coat(:green, 6, 6), coat(:brown, 11, 5)],
+      attic: [coat(:green, 7, 6), coat(:brown, 12, 5)],
       shop: [:blue, :yellow],
     },
   },
