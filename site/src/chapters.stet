@@ -223,7 +223,7 @@ pub const chapters: List<Chapter> = [
   },
 ]
 
-fn cousin(name: Str, sizes: List<Int>, loves: Color, hates: List<Color>, coat: Coat) -> Cousin {
+fn cousin(name: Str, sizes: List<Size>, loves: Color, hates: List<Color>, coat: Coat) -> Cousin {
   Cousin { name, sizes, loves, hates, coat }
 }
 

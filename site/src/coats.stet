@@ -26,7 +26,7 @@ pub fn Coat.patched(self) -> Coat {
 pub fn Coat.after_winter(self) -> Coat { Coat { ..self, winters: max(0, @winters - 1) } }
 
 // A cousin in one particular year.
-pub data Child { size: Int, loves: Color, hates: List<Color> }
+pub data Child { size: Size, loves: Color, hates: List<Color> }
 
 // Why a child turns a coat down.
 pub type Objection = too_small | too_big | has_holes | hates_color | keeps_favorite

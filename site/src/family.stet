@@ -3,7 +3,7 @@ import ./coats { Child, Coat, Color }
 import ./wardrobe { Children, Rank, Wardrobe, cousin_count }
 
 // `sizes` is the growth chart, with a coat size for each year of the story.
-pub data Cousin { name: Text, sizes: List<Int>, loves: Color, hates: List<Color>, coat: Coat }
+pub data Cousin { name: Text, sizes: List<Size>, loves: Color, hates: List<Color>, coat: Coat }
 
 pub data Family {
   first_year: Int,
@@ -21,7 +21,12 @@ pub fn Family.name_of(self, rank: Rank) -> Text { @cousins[rank].name }
 
 // `turn` counts the years from 0.
 pub fn Family.children_in(self, turn: Int) -> Children {
-  claim every rank: Rank { result[rank].size == @cousins[rank].sizes[turn] }
+  claim every rank: Rank {
+    cousin = @cousins[rank]
+    result[rank].size == cousin.sizes[turn]
+      and result[rank].loves == cousin.loves
+      and result[rank].hates == cousin.hates
+  }
 
   [a, b, c, d, e] = @cousins
   [a.in_turn(turn), b.in_turn(turn), c.in_turn(turn), d.in_turn(turn), e.in_turn(turn)]

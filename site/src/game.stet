@@ -1,6 +1,6 @@
 // A year's move, the winter that follows it, and how a story ends.
 import json { Json }
-import ./coats { Coat, Color, Objection, full_winters }
+import ./coats { Child, Coat, Color, Objection, full_winters }
 import ./family { Family }
 import ./wardrobe { Children, CoatId, Rank, Wardrobe, cousin_count, youngest }
 
@@ -56,6 +56,23 @@ pub fn Game.play(edit self, family: Family, move: Move) -> Year {
       and (@ending == :won) == (all_warm and result.dressed.coat_of(youngest).color == :red)
   }
 
+  // Whatever chain a move sets off, it leaves nobody cold who would have been warm without it, and
+  // puts nobody in a color that they hate.
+  claim if succeeds {
+    every rank: Rank {
+      if keeps_warm(family, old @turn, old @wardrobe, rank) {
+        keeps_warm(family, old @turn, result.dressed, rank)
+      }
+    }
+  }
+
+  claim if succeeds {
+    every rank: Rank {
+      result.dressed.worn[rank] == (old @wardrobe).worn[rank]
+        or not family.cousins[rank].hates.has(result.dressed.coat_of(rank).color)
+    }
+  }
+
   if @ending is not none { fail Refusal.story_is_over }
   children = family.children_in(@turn)
   if refusal(family, children, @wardrobe, move) is some(reason) { fail reason }
@@ -99,6 +116,13 @@ fn refusal(family: Family, children: Children, wardrobe: Wardrobe, move: Move) -
 }
 
 fn make_move(edit wardrobe: Wardrobe, children: Children, move: Move) -> List<Rank> {
+  claim wardrobe.coats.size == old wardrobe.coats.size + if move is :buy(_, _, _) { 1 } else { 0 }
+  claim every rank: Rank {
+    if is_accepted(children, old wardrobe, move) {
+      is_no_worse_off(children[rank], old wardrobe, wardrobe, rank)
+    }
+  }
+
   match move {
     :buy(cousin, color, size) => {
       gift = wardrobe.add(new_coat(color, size))
@@ -110,6 +134,21 @@ fn make_move(edit wardrobe: Wardrobe, children: Children, move: Move) -> List<Ra
     }
     :bring_down(id, cousin) => wardrobe.give(children, id, cousin)
   }
+}
+
+spec fn is_accepted(children: Children, wardrobe: Wardrobe, move: Move) -> Bool {
+  match move {
+    :buy(cousin, color, size) => wardrobe.objection(children, cousin, new_coat(color, size)) is none
+    :patch(_) => true
+    :bring_down(id, cousin) =>
+      id < wardrobe.coats.size and wardrobe.objection(children, cousin, wardrobe.coats[id]) is none
+  }
+}
+
+spec fn is_no_worse_off(child: Child, before: Wardrobe, after: Wardrobe, rank: Rank) -> Bool {
+  coat = after.coat_of(rank)
+  (child.is_warm_in(coat) or not child.is_warm_in(before.coat_of(rank)))
+    and (after.worn[rank] == before.worn[rank] or not child.hates.has(coat.color))
 }
 
 pub fn cold_cousins(children: Children, wardrobe: Wardrobe) -> List<Rank> {

@@ -142,6 +142,13 @@ pub fn Wardrobe.give(edit self, children: Children, gift: CoatId, first: Rank) -
     has_shrunk(coat, @coats[id], if is_replaced { 1 } else { 0 })
   }
 
+  // The gift arrives unwashed, and nobody is handed down a coat that they'd refuse.
+  claim @coat_of(first) == (old @coats)[gift]
+  claim every rank: Rank {
+    is_kept = @worn[rank] == (old @worn)[rank] and @coat_of(rank) == (old self).coat_of(rank)
+    rank == first or is_kept or (old self).objection(children, rank, @coat_of(rank)) is none
+  }
+
   chain = @chain_from(children, first)
   var loose = gift
   for link, rank in chain {
