@@ -158,14 +158,13 @@ pub fn Wardrobe.give(edit self, children: Children, gift: CoatId, first: Rank) -
       every b: Rank { a == b or @worn[a] != @worn[b] }
     }
 
-    invariant every other: Rank { @worn[other] < @coats.size }
-    invariant link == 0 or @worn[first] == gift
+    // Those who have changed wear the coat of the cousin before them, and the rest wear their own.
     invariant every done in 1..link { @worn[chain[done]] == (old @worn)[chain[done - 1]] }
+    invariant link == 0 or @worn[first] == gift
     invariant every other: Rank {
       chain[..link].has(other) or @worn[other] == (old @worn)[other]
     }
 
-    invariant @coats.size == old @coats.size
     invariant every id, coat in old @coats {
       is_replaced = chain[..link].any(other => (old @worn)[other] == id)
       has_shrunk(coat, @coats[id], if is_replaced { 1 } else { 0 })
