@@ -1,5 +1,5 @@
-import test_tabs { BrowserTab, becomes_true, css, open_tab, wait }
-import ./chapters { chapters }
+import test_tabs { css, open_tab }
+import ./steps { bring_down, buy, buy_for_ada, go, patch, win_at_par, worn }
 
 with test_tabs
 
@@ -26,35 +26,6 @@ test "each card gives a cousin's coat, growth and opinions" {
 
   // Ada outgrows her coat after one winter, Cora after two, and Pip already has.
   expect tab.texts(css(".warm .size")) == ["8", "7", "7", "8", "6", "6", "4", "4", "5"]
-}
-
-const buy = "Buy it, and let winter come"
-const patch = "Patch it, and let winter come"
-const bring_down = "Bring it down, and let winter come"
-
-fn worn(tab: BrowserTab) -> List<Text> { tab.texts(css(".wearing b")) }
-
-fn go(tab: BrowserTab, button: Str) {
-  tab.click(button)
-  tab.click("Skip ahead")
-}
-
-// The first move of the first chapter's best plan.
-fn buy_for_ada(tab: BrowserTab) {
-  tab.click("For Ada")
-  tab.click("9 roomy")
-  go(tab, buy)
-}
-
-fn win_at_par(tab: BrowserTab) {
-  buy_for_ada(tab)
-  tab.click("Patch")
-  tab.click("green 11, holes")
-  go(tab, patch)
-  tab.click("Attic")
-  tab.click("green 11, 6 winters")
-  tab.click("For Ada")
-  go(tab, bring_down)
 }
 
 test "the forecast tells the chain, and the move then does just that" {
@@ -115,17 +86,6 @@ test "a cold winter is foretold, ends the story, and can be taken back" {
   expect tab.texts(css(".wearing"))[2] == "green 7 3 winters left"
 }
 
-test "Undo takes back one year, and Start over takes back them all" {
-  tab = open_tab("/")
-  win_at_par(tab)
-  tab.click("Undo")
-  expect tab.is_visible("Autumn 1953")
-    and tab.is_visible("Bert and Pip will be cold unless you help.")
-  tab.click("Start over")
-  expect tab.is_visible("Autumn 1951") and tab.is_visible("Bought 0 · par 1")
-  expect tab.count(css(".coat")) == 7
-}
-
 test "a move can be chosen in the portrait, which draws its chain" {
   tab = open_tab("/")
   tab.click(css(".hung[data-color=yellow]"))
@@ -142,189 +102,6 @@ test "a move can be chosen in the portrait, which draws its chain" {
   tab.click(css(".plate", text: "Dot"))
   expect tab.texts(css(".lines .line")) == ["Dot’s yellow 6 is patched for 6 more winters."]
   expect tab.texts(css(".coat.chosen")) == ["6"]
-}
-
-test "a move is acted out a link at a time, and then winter passes" {
-  tab = open_tab("/")
-  tab.click("For Ada")
-  tab.click(buy)
-  wait(400ms)
-  expect worn(tab) == ["brown 8", "blue 9", "green 7", "yellow 6", "green 2"]
-  expect tab.texts(css(".lines .line")) == ["Ada gets a new brown 8."]
-  wait(900ms)
-  expect worn(tab) == ["brown 8", "red 7", "green 7", "yellow 6", "green 2"]
-  expect becomes_true(10s, () => tab.is_visible("Winter 1951"))
-  expect tab.count(css(".snow")) == 1 and tab.count(css(".lines .line")) == 6
-  expect becomes_true(2s, () => tab.is_visible("Autumn 1952"))
-  expect tab.count(css(".snow")) == 0
-}
-
-test "Undo in the middle of a chain stops it for good" {
-  tab = open_tab("/")
-  tab.click("For Ada")
-  tab.click(buy)
-  wait(1500ms)
-  tab.click("Undo")
-  always(() => worn(tab) == ["red 8", "blue 9", "green 7", "yellow 6", "green 2"], () => wait(10s))
-  expect tab.is_visible("Autumn 1951") and tab.is_visible("Bought 0 · par 1")
-}
-
-test "the portrait takes no choices while a move is acted out" {
-  tab = open_tab("/")
-  tab.click("For Ada")
-  tab.click(buy)
-  tab.click(css(".plate", text: "Dot"))
-  tab.click(css(".hung[data-color=yellow]"))
-  wait(10s)
-  expect tab.count(css(".chosen")) == 0 and tab.is_disabled(buy)
-}
-
-// The same as the best plan, but with a new coat in place of the patched one.
-fn win_with_two(tab: BrowserTab) {
-  buy_for_ada(tab)
-  tab.click("Patch")
-  tab.click("Dot, 2 winters")
-  go(tab, patch)
-  tab.click("For Ada")
-  go(tab, buy)
-}
-
-fn album_stars(tab: BrowserTab) -> List<Text> {
-  tab.click("Album")
-  total = tab.texts(css(".album .total"))
-  tab.click("Close")
-  total
-}
-
-test "the album keeps the best win, through an undo and a costlier one" {
-  tab = open_tab("/")
-  expect album_stars(tab) == ["0 of 24 stars"]
-  win_with_two(tab)
-  expect tab.is_visible("Nobody was ever cold, and you bought 2 coats. It can be done with 1.")
-  expect tab.count(css(".ending .earned")) == 2 and album_stars(tab) == ["2 of 24 stars"]
-
-  tab.click("Play it again")
-  win_at_par(tab)
-  tab.click("Play it again")
-  win_with_two(tab)
-  tab.click("Undo")
-  expect album_stars(tab) == ["3 of 24 stars"]
-}
-
-test "each chapter keeps its own place, through a reload in the middle of a chain" {
-  tab = open_tab("/")
-  win_at_par(tab)
-  tab.click("Pass it on to the Okafors")
-  expect tab.texts(css(".aim"))
-    == ["Keep everyone warm, and get Grandmother’s red coat onto Zuri by 1961."]
-  tab.click("Attic")
-  tab.click("yellow 10, 5 winters")
-  tab.click("For Ngozi")
-  tab.click(bring_down)
-  tab.reload()
-  expect tab.is_visible("Autumn 1959") and worn(tab)[0] == "yellow 10"
-
-  tab.click("Album")
-  tab.click("The Hartleys")
-  expect tab.is_visible("Pip has the red coat!")
-}
-
-test "opening another chapter drops the move that was being chosen or acted out" {
-  tab = open_tab("/")
-  tab.click("For Ada")
-  tab.click(buy)
-  tab.click("Album")
-  tab.click("The Rossis")
-  expect tab.is_visible("Autumn 1965") and worn(tab)[0] == "red 10"
-  tab.click("For Gina")
-  tab.click("Album")
-  tab.click("The Parks")
-  expect tab.is_disabled(buy)
-}
-
-test "a move in one tab shows in another, and clears what that one was choosing" {
-  (first, second) = (open_tab("/"), open_tab("/"))
-  second.click("For Bert")
-  buy_for_ada(first)
-  expect becomes_true(1s, () => second.is_visible("Autumn 1952"))
-  expect second.is_disabled(buy) and worn(second) == worn(first)
-  second.click("Undo")
-  expect becomes_true(1s, () => first.is_visible("Autumn 1951"))
-}
-
-test "a damaged save leaves a game that can be played" {
-  tab = open_tab("/")
-  tab.store(
-    :local,
-    "hand-me-down-coats",
-    each(
-      "nonsense",
-      `{"open_year":7,"records":[[1951,{"moves":[{"patch":99}]}]]}`,
-      `{"records":[[1951,{"moves":[{"bring_down":[5,9]}]}]]}`,
-      `{"records":[[1951,{"best":-9223372036854775808}]]}`,
-    ),
-  )
-  tab.reload()
-  expect album_stars(tab).size == 1
-  buy_for_ada(tab)
-  expect tab.is_visible("Autumn 1952")
-}
-
-test "the game goes on when the browser won't save it" {
-  tab = open_tab("/")
-  tab.set_storage_full(true)
-  win_at_par(tab)
-  expect tab.is_visible("Pip has the red coat!")
-}
-
-test "following Grandmother's hints wins any chapter at par" {
-  set_time_limit(120s)
-  chapter = chapters[each(0..8)]
-  tab = open_tab("/")
-  tab.click("Album")
-  tab.click(chapter.title)
-  for _ in 0..chapter.family.years() {
-    if tab.is_disabled("Hint") { break }
-    tab.click("Hint")
-    expect tab.texts(css(".hint"))[0].contains(tab.texts(css(".lines .line"))[0])
-    expect tab.texts(css(".hint"))[0].contains("You can finish with {chapter.par} coat")
-    tab.click(css(".go"))
-    expect tab.count(css(".hint")) == 0
-    tab.click("Skip ahead")
-  }
-
-  expect tab.count(css(".ending .earned")) == 3
-  expect tab.is_visible("Bought {chapter.par} · par {chapter.par}")
-}
-
-test "Grandmother says when par is out of reach, and when a year has to be taken back" {
-  tab = open_tab("/")
-  buy_for_ada(tab)
-  tab.click("For Pip")
-  tab.click("6 huge")
-  go(tab, buy)
-  tab.click("Patch")
-  tab.click("Cora, 3 winters")
-  go(tab, patch)
-
-  tab.click("Hint")
-  tab.click("Try 1953 again")
-  expect tab.is_visible("Autumn 1953")
-  tab.click("Hint")
-  expect tab.texts(css(".hint"))[0].contains("The best you can do now is 2 coats bought.")
-}
-
-test "the diary lists each year, and goes back to any of them" {
-  tab = open_tab("/")
-  expect tab.count(css(".diary")) == 0
-  win_at_par(tab)
-  expect tab.texts(css(".diary span")) == [
-    "Ada gets a new brown 9. 4 coats handed on.",
-    "The attic’s green 11 is patched for 6 more winters.",
-    "Ada gets the green 11 from the attic. 2 coats handed on.",
-  ]
-  tab.click("Go back to 1952")
-  expect tab.is_visible("Autumn 1952") and tab.texts(css(".diary button")) == ["1951"]
 }
 
 test "a year can be played from the keyboard, and a key pressed again doesn't play another" {

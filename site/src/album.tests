@@ -1,0 +1,102 @@
+import test_tabs { BrowserTab, becomes_true, css, open_tab }
+import ./steps { bring_down, buy, buy_for_ada, go, patch, win_at_par, worn }
+
+with test_tabs
+
+// The same as the best plan, but with a new coat in place of the patched one.
+fn win_with_two(tab: BrowserTab) {
+  buy_for_ada(tab)
+  tab.click("Patch")
+  tab.click("Dot, 2 winters")
+  go(tab, patch)
+  tab.click("For Ada")
+  go(tab, buy)
+}
+
+fn album_stars(tab: BrowserTab) -> List<Text> {
+  tab.click("Album")
+  total = tab.texts(css(".album .total"))
+  tab.click("Close")
+  total
+}
+
+test "the album keeps the best win, through an undo and a costlier one" {
+  tab = open_tab("/")
+  expect album_stars(tab) == ["0 of 24 stars"]
+  win_with_two(tab)
+  expect tab.is_visible("Nobody was ever cold, and you bought 2 coats. It can be done with 1.")
+  expect tab.count(css(".ending .earned")) == 2 and album_stars(tab) == ["2 of 24 stars"]
+
+  tab.click("Play it again")
+  win_at_par(tab)
+  tab.click("Play it again")
+  win_with_two(tab)
+  tab.click("Undo")
+  expect album_stars(tab) == ["3 of 24 stars"]
+}
+
+test "each chapter keeps its own place, through a reload in the middle of a chain" {
+  tab = open_tab("/")
+  win_at_par(tab)
+  tab.click("Pass it on to the Okafors")
+  expect tab.texts(css(".aim"))
+    == ["Keep everyone warm, and get Grandmother’s red coat onto Zuri by 1961."]
+  tab.click("Attic")
+  tab.click("yellow 10, 5 winters")
+  tab.click("For Ngozi")
+  tab.click(bring_down)
+  tab.reload()
+  expect tab.is_visible("Autumn 1959") and worn(tab)[0] == "yellow 10"
+
+  tab.click("Album")
+  tab.click("The Hartleys")
+  expect tab.is_visible("Pip has the red coat!")
+}
+
+test "opening another chapter drops the move that was being chosen or acted out" {
+  tab = open_tab("/")
+  tab.click("For Ada")
+  tab.click(buy)
+  tab.click("Album")
+  tab.click("The Rossis")
+  expect tab.is_visible("Autumn 1965") and worn(tab)[0] == "red 10"
+  tab.click("For Gina")
+  tab.click("Album")
+  tab.click("The Parks")
+  expect tab.is_disabled(buy)
+}
+
+test "a move in one tab shows in another, and clears what that one was choosing" {
+  (first, second) = (open_tab("/"), open_tab("/"))
+  second.click("For Bert")
+  buy_for_ada(first)
+  expect becomes_true(1s, () => second.is_visible("Autumn 1952"))
+  expect second.is_disabled(buy) and worn(second) == worn(first)
+  second.click("Undo")
+  expect becomes_true(1s, () => first.is_visible("Autumn 1951"))
+}
+
+test "a damaged save leaves a game that can be played" {
+  tab = open_tab("/")
+  tab.store(
+    :local,
+    "hand-me-down-coats",
+    each(
+      "nonsense",
+      `{"open_year":7,"records":[[1951,{"moves":[{"patch":99}]}]]}`,
+      `{"records":[[1951,{"moves":[{"bring_down":[5,9]}]}]]}`,
+      `{"records":[[1951,{"best":-9223372036854775808}]]}`,
+    ),
+  )
+  tab.reload()
+  expect album_stars(tab).size == 1
+  buy_for_ada(tab)
+  expect tab.is_visible("Autumn 1952")
+}
+
+test "the game goes on when the browser won't save it" {
+  tab = open_tab("/")
+  tab.set_storage_full(true)
+  win_at_par(tab)
+  expect tab.is_visible("Pip has the red coat!")
+}

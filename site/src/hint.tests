@@ -1,0 +1,42 @@
+import test_tabs { css, open_tab }
+import ./chapters { chapters }
+import ./steps { buy, buy_for_ada, go, patch }
+
+with test_tabs
+
+test "following Grandmother's hints wins any chapter at par" {
+  set_time_limit(120s)
+  chapter = chapters[each(0..8)]
+  tab = open_tab("/")
+  tab.click("Album")
+  tab.click(chapter.title)
+  for _ in 0..chapter.family.years() {
+    if tab.is_disabled("Hint") { break }
+    tab.click("Hint")
+    expect tab.texts(css(".hint"))[0].contains(tab.texts(css(".lines .line"))[0])
+    expect tab.texts(css(".hint"))[0].contains("You can finish with {chapter.par} coat")
+    tab.click(css(".go"))
+    expect tab.count(css(".hint")) == 0
+    tab.click("Skip ahead")
+  }
+
+  expect tab.count(css(".ending .earned")) == 3
+  expect tab.is_visible("Bought {chapter.par} · par {chapter.par}")
+}
+
+test "Grandmother says when par is out of reach, and when a year has to be taken back" {
+  tab = open_tab("/")
+  buy_for_ada(tab)
+  tab.click("For Pip")
+  tab.click("6 huge")
+  go(tab, buy)
+  tab.click("Patch")
+  tab.click("Cora, 3 winters")
+  go(tab, patch)
+
+  tab.click("Hint")
+  tab.click("Try 1953 again")
+  expect tab.is_visible("Autumn 1953")
+  tab.click("Hint")
+  expect tab.texts(css(".hint"))[0].contains("The best you can do now is 2 coats bought.")
+}

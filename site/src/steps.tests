@@ -1,0 +1,31 @@
+// The steps that several files of page tests share.
+import test_tabs { BrowserTab, css }
+
+pub const buy = "Buy it, and let winter come"
+pub const patch = "Patch it, and let winter come"
+pub const bring_down = "Bring it down, and let winter come"
+
+pub fn worn(tab: BrowserTab) -> List<Text> { tab.texts(css(".wearing b")) }
+
+pub fn go(tab: BrowserTab, button: Str) {
+  tab.click(button)
+  tab.click("Skip ahead")
+}
+
+// The first move of the first chapter's best plan.
+pub fn buy_for_ada(tab: BrowserTab) {
+  tab.click("For Ada")
+  tab.click("9 roomy")
+  go(tab, buy)
+}
+
+pub fn win_at_par(tab: BrowserTab) {
+  buy_for_ada(tab)
+  tab.click("Patch")
+  tab.click("green 11, holes")
+  go(tab, patch)
+  tab.click("Attic")
+  tab.click("green 11, 6 winters")
+  tab.click("For Ada")
+  go(tab, bring_down)
+}
