@@ -1,5 +1,5 @@
 // The panel that takes the planner's place when a story is over.
-import ./game { Ending, cold_cousins, red_coat }
+import ./game { Ending, cold_cousins }
 import ./play
 import ./wardrobe { youngest }
 import ./words { names }
@@ -17,9 +17,6 @@ pub view StoryEnd(ending: Ending) {
           "{names(play.family, cold)} shivered all through {@year}."
         </Setback>
       }
-      :red_too_small => <Setback title="Too small">
-        "The red coat is down to size {red_coat(play.game.wardrobe).size}, and {@last} will never fit into it again."
-      </Setback>
       :out_of_years => <Setback title="Out of winters">
         "Everyone kept warm, but {@year} was the last chance to get the red coat onto {@last}."
       </Setback>

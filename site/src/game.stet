@@ -19,7 +19,7 @@ pub type Refusal =
   | needs_no_patch
   | objects(Objection)
 
-pub type Ending = won | someone_cold | red_too_small | out_of_years
+pub type Ending = won | someone_cold | out_of_years
 
 // `turn` counts the years from 0. It stays at the last one that was played once there's an ending,
 // and the wardrobe stays as it was in that winter.
@@ -164,19 +164,9 @@ pub fn cold_cousins(children: Children, wardrobe: Wardrobe) -> List<Rank> {
   cold
 }
 
-pub fn red_coat(wardrobe: Wardrobe) -> Coat {
-  wardrobe.coats.first_where(coat => coat.color == :red) else panic("every family has a red coat")
-}
-
 fn ending_after(family: Family, turn: Int, year: Year) -> Ending? {
   if not year.cold.is_empty() { return :someone_cold }
   if year.dressed.coat_of(youngest).color == :red { return :won }
   if turn + 1 >= family.years() { return :out_of_years }
-
-  // Coats only shrink and children only grow, so there's no sense in playing on.
-  if red_coat(year.dressed).size < family.cousins[youngest].sizes[turn + 1] {
-    return :red_too_small
-  }
-
   none
 }

@@ -38,16 +38,6 @@ test "the story ends when the growth charts do" {
   expect game.ending == :out_of_years
 }
 
-test "the story ends when the youngest is about to outgrow the red coat" {
-  for (next_size, ending) in [(7, none), (8, some(Ending.red_too_small))] {
-    var family = sample()
-    family.cousins[4].sizes = [3, next_size, 8]
-    var game = Game(family)
-    _ = game.play(family, :buy(0, :blue, 10))
-    expect game.ending == ending
-  }
-}
-
 test "a move that can't be made says why" {
   var game = Game(sample())
   expect game.play(sample(), :buy(0, :green, 9)) fails :not_in_shop

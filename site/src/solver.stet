@@ -1,7 +1,7 @@
 // Finds the way to win with the fewest purchases, by trying every move.
 import ./coats { max_room }
 import ./family { Family }
-import ./game { Game, Move, red_coat }
+import ./game { Game, Move }
 import ./wardrobe { cousin_count, youngest }
 
 // Returns none if the story can't be won from here, however much is bought.
@@ -43,7 +43,7 @@ fn win_within(family: Family, game: Game, budget: Int) -> List<Move>? {
 fn can_shrink_in_time(family: Family, game: Game) -> Bool {
   years_left = family.years() - game.turn
   last_size = family.cousins[youngest].sizes[family.years() - 1]
-  red_coat(game.wardrobe).size - years_left <= last_size + max_room
+  game.wardrobe.coats.any(it => it.color == :red and it.size - years_left <= last_size + max_room)
 }
 
 // Every move that the rules allow is here, among some that they don't. The free ones come first.

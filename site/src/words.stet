@@ -85,7 +85,6 @@ pub fn outlook(family: Family, entry: Entry) -> Text {
   match entry.after.ending {
     some(:won) => "Everyone is warm, and {last} has the red coat!"
     some(:someone_cold) => "{names(family, entry.year.cold)} would be cold this winter."
-    some(:red_too_small) => "The red coat would be too small for {last} from now on."
     some(:out_of_years) => "This is the last year, and {last} wouldn’t have the red coat."
     none => {
       next = entry.after

@@ -50,9 +50,6 @@ test "the outlook names who'd be cold now, or else next year" {
   for edit cousin in family.cousins[2..] { cousin.sizes[1] = 7 }
   expect outlook_of(family, :buy(0, :blue, 9))
     == "Everyone is warm. Next year, Cat, Dan and Eve will need looking after."
-  family.cousins[4].sizes[1] = 8
-  expect outlook_of(family, :buy(0, :blue, 9))
-    == "The red coat would be too small for Eve from now on."
   for edit cousin in family.cousins { cousin.sizes.truncate(1) }
   expect outlook_of(family, :buy(0, :blue, 9))
     == "This is the last year, and Eve wouldn’t have the red coat."
