@@ -100,3 +100,15 @@ test "the game goes on when the browser won't save it" {
   win_at_par(tab)
   expect tab.is_visible("Pip has the red coat!")
 }
+
+test "another tab can open a short chapter while this one acts out a long one" {
+  (first, second) = (open_tab("/"), open_tab("/"))
+  first.click("Album")
+  first.click("The Riveras")
+  for key in "hwwhwwhwwhwwhw".chars { first.press("{key}") }
+  expect first.is_visible("Autumn 2018") and first.is_visible("Skip ahead")
+  second.click("Album")
+  second.click("The Hartleys")
+  expect becomes_true(1s, () => first.is_visible("Autumn 1951"))
+  expect worn(first) == ["red 8", "blue 9", "green 7", "yellow 6", "green 2"]
+}

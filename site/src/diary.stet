@@ -4,7 +4,9 @@ import ./story { Entry }
 import ./words { headline }
 
 pub view Diary() {
-  if play.story.entries.is_empty() { return }
+  // While a year is acted out the panel above is shorter, and the second half of a double click
+  // on its button would land here.
+  if play.story.entries.is_empty() or play.showing is not none { return }
   <ol class="diary" aria-label="The years so far">
     for turn, entry in play.story.entries key turn {
       year = play.family.first_year + turn

@@ -1,5 +1,5 @@
 import test_tabs { becomes_true, css, open_tab, wait }
-import ./steps { buy, win_at_par, worn }
+import ./steps { bring_down, go, buy, win_at_par, worn }
 
 with test_tabs
 
@@ -60,4 +60,34 @@ test "the diary lists each year, and goes back to any of them" {
   ]
   tab.click("Go back to 1952")
   expect tab.is_visible("Autumn 1952") and tab.texts(css(".diary button")) == ["1951"]
+}
+
+test "the diary stays out of the way while a year is acted out" {
+  tab = open_tab("/")
+  tab.click("For Ada")
+  tab.click(buy)
+  expect not tab.is_visible("Go back to 1951")
+  tab.click("Skip ahead")
+  expect tab.is_visible("Go back to 1951")
+}
+
+test "a story that keeps everyone warm can still run out of winters" {
+  tab = open_tab("/")
+  tab.click("Album")
+  tab.click("The Okafors")
+  for step in ["Attic", "yellow 10, 5 winters", "For Ngozi"] { tab.click(step) }
+  go(tab, bring_down)
+  for _ in 0..2 {
+    tab.click("For Obi")
+    go(tab, buy)
+  }
+
+  tab.click("For Obi")
+  expect tab.texts(css(".outlook.bad"))
+    == ["This is the last year, and Zuri wouldn’t have the red coat."]
+  go(tab, buy)
+  expect tab.is_visible(
+    "Everyone kept warm, but 1961 was the last chance to get the red coat onto Zuri."
+  )
+  expect tab.texts(css(".purse.over")) == ["Bought 3 · par 1"]
 }
