@@ -112,3 +112,11 @@ test "another tab can open a short chapter while this one acts out a long one" {
   expect becomes_true(1s, () => first.is_visible("Autumn 1951"))
   expect worn(first) == ["red 8", "blue 9", "green 7", "yellow 6", "green 2"]
 }
+
+test "the album gives each chapter's length and par" {
+  tab = open_tab("/")
+  tab.click("Album")
+  expect tab.texts(css(".photo b"))[7] == "The Riveras, 2014"
+  expect tab.texts(css(".facts small"))[..3]
+    == ["3 years · par 1", "4 years · par 1", "5 years · par 2"]
+}

@@ -27,6 +27,7 @@ test "a patch says whose coat it is" {
 test "a cousin who's passed over is given a reason" {
   var family = sample()
   family.cousins[1].loves = :blue
+  family.cousins[2].sizes = [6, 9, 9]  // It's this year's size that counts.
   expect told(family, :buy(0, :blue, 9))[1]
     == "Ann’s red 8 shrinks to 7 and goes to the attic. Ben won’t give up a warm blue coat. Cat never wears red. Dan never wears red."
 }
