@@ -1,11 +1,12 @@
 .album { width: min(980px, 94vw); max-width: none; background: var(--paper); }
-header { display: flex; flex-wrap: wrap; align-items: baseline; gap: 0 14px; }
+header { display: flex; align-items: baseline; justify-content: space-between; }
 h2 { margin: 0; font-size: 1.5rem; }
-.total { flex: 1; color: var(--muted-foreground); }
+.total { color: var(--muted-foreground); }
 
 .photos { display: grid; grid-template-columns: repeat(auto-fill, minmax(min(200px, 44%), 1fr)); gap: 18px; padding: 6px 0; }
 .photo {
   display: grid;
+  align-content: start;
   gap: 3px;
   height: auto;
   padding: 8px;
@@ -21,6 +22,6 @@ h2 { margin: 0; font-size: 1.5rem; }
 .photo:hover { rotate: 0deg; scale: 1.03; }
 .photo[aria-current="true"] { box-shadow: 0 0 0 3px var(--primary-text); }
 .photo svg { width: 100%; height: auto; }
-.photo b { font-family: var(--font-heading); font-size: 1rem; }
+.photo b { font-family: var(--font-heading); font-size: 1rem; line-height: 1.2; }
 .facts { display: flex; flex-wrap: wrap; align-items: center; justify-content: space-between; font-size: 1.15rem; }
 .facts small { color: var(--muted-foreground); font-size: 0.8rem; }

@@ -13,8 +13,10 @@ pub view Album(on.close) {
 
   <dialog.Dialog class="album" aria-label="The family album" on.close={on.close()}>
     <header>
-      <h2>"The family album"</h2>
-      <span class="total">"{@stars} of {chapters.size * 3} stars"</span>
+      <div>
+        <h2>"The family album"</h2>
+        <span class="total">"{@stars} of {chapters.size * 3} stars"</span>
+      </div>
       <button class="ghost" on.click={on.close()}>"Close"</button>
     </header>
     <div class="photos">
