@@ -2,7 +2,7 @@
 import json { Json }
 import ./coats { Child, Coat, Color, Objection, full_winters }
 import ./family { Family }
-import ./wardrobe { Children, CoatId, Rank, Wardrobe, cousin_count, youngest }
+import ./wardrobe { Children, CoatId, Rank, Wardrobe, cousin_count, is_wintered, youngest }
 
 pub type Move =
   | buy(cousin: Rank, color: Color, size: Int)
@@ -36,6 +36,7 @@ pub fn Game.new(family: Family) -> Game { Game { wardrobe: family.wardrobe() } }
 pub data Year { chain: List<Rank>, dressed: Wardrobe, cold: List<Rank> }
 
 pub fn Game.play(edit self, family: Family, move: Move) -> Year {
+  claim succeeds == (old self).allows(family, move)
   claim if fails { identical(self, old self) }
   claim if old @ending is not none { fails }
 
@@ -54,6 +55,25 @@ pub fn Game.play(edit self, family: Family, move: Move) -> Year {
     all_warm = every rank: Rank { keeps_warm(family, old @turn, result.dressed, rank) }
     (@ending == :someone_cold) == not all_warm
       and (@ending == :won) == (all_warm and result.dressed.coat_of(youngest).color == :red)
+  }
+
+  // A story that's neither lost nor won runs out exactly in the last year of the growth charts, and
+  // never goes on past it.
+  claim if succeeds and @ending != :someone_cold and @ending != :won {
+    (@ending == :out_of_years) == (old @turn == family.years() - 1)
+  }
+
+  claim if succeeds { 0 <= old @turn and @turn < family.years() }
+
+  // The next year starts with everyone in the coats that the move left them, one winter older.
+  claim if succeeds and @ending is none { is_wintered(result.dressed, @wardrobe) }
+  claim if succeeds and @ending is not none { @wardrobe == result.dressed }
+
+  // Those who are named as cold are the ones who are.
+  claim if succeeds {
+    every rank: Rank {
+      result.cold.has(rank) == not keeps_warm(family, old @turn, result.dressed, rank)
+    }
   }
 
   // Whatever chain a move sets off, it leaves nobody cold who would have been warm without it, and
@@ -90,6 +110,24 @@ pub fn Game.play(edit self, family: Family, move: Move) -> Year {
   year
 }
 
+// The moves that the rules allow. The numbers here and below are written out, so that a slip in one
+// of the code's constants can't change the rule too.
+pub spec fn Game.allows(self, family: Family, move: Move) -> Bool {
+  @ending is none and is_legal(family, family.children_in(@turn), @wardrobe, move)
+}
+
+spec fn is_legal(family: Family, children: Children, wardrobe: Wardrobe, move: Move) -> Bool {
+  match move {
+    :buy(cousin, color, size) => color != :red
+      and family.shop.has(color)
+      and wardrobe.objection(children, cousin, Coat { color, size, winters: 6 }) is none
+    :patch(id) => id < wardrobe.coats.size and wardrobe.coats[id].winters < 6
+    :bring_down(id, cousin) => id < wardrobe.coats.size
+      and not wardrobe.worn.has(id)
+      and wardrobe.objection(children, cousin, wardrobe.coats[id]) is none
+  }
+}
+
 spec fn keeps_warm(family: Family, turn: Int, wardrobe: Wardrobe, rank: Rank) -> Bool {
   coat = wardrobe.coat_of(rank)
   coat.size >= family.cousins[rank].sizes[turn] and coat.winters > 0
@@ -98,6 +136,8 @@ spec fn keeps_warm(family: Family, turn: Int, wardrobe: Wardrobe, rank: Rank) ->
 pub fn new_coat(color: Color, size: Int) -> Coat { Coat { color, size, winters: full_winters } }
 
 fn refusal(family: Family, children: Children, wardrobe: Wardrobe, move: Move) -> Refusal? {
+  claim (result is none) == is_legal(family, children, wardrobe, move)
+
   match move {
     :buy(cousin, color, size) => {
       if color == :red or not family.shop.has(color) { return :not_in_shop }

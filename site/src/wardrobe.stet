@@ -191,5 +191,18 @@ pub fn Wardrobe.patch(edit self, id: CoatId) { @coats[id] = @coats[id].patched()
 
 // A winter wears out the coats that are worn, and spares those in the attic.
 pub fn Wardrobe.pass_winter(edit self) {
+  claim is_wintered(old self, self)
+
   for rank in 0..cousin_count { @coats[@worn[rank]] = @coat_of(rank).after_winter() }
+}
+
+// Nobody has changed coats. Each worn coat has one winter less in it, and nothing else is
+// different.
+pub spec fn is_wintered(before: Wardrobe, after: Wardrobe) -> Bool {
+  after.worn == before.worn
+    and after.coats.size == before.coats.size
+    and every id, coat in before.coats {
+      wear = if before.worn.has(id) and coat.winters > 0 { 1 } else { 0 }
+      after.coats[id] == Coat { ..coat, winters: coat.winters - wear }
+    }
 }
