@@ -2,7 +2,9 @@
 import json { Json }
 import ./coats { Child, Coat, Color, Objection, full_winters }
 import ./family { Family }
-import ./wardrobe { Children, CoatId, Rank, Wardrobe, cousin_count, is_wintered, youngest }
+import ./wardrobe {
+  Children, CoatId, Rank, Wardrobe, cousin_count, is_handed_down, is_patched, is_wintered, youngest,
+}
 
 pub type Move =
   | buy(cousin: Rank, color: Color, size: Int)
@@ -39,6 +41,16 @@ pub fn Game.play(edit self, family: Family, move: Move) -> Year {
   claim succeeds == (old self).allows(family, move)
   claim if fails { identical(self, old self) }
   claim if old @ending is not none { fails }
+
+  // The chain starts with the cousin who was chosen and is the rightful one, and the move changes
+  // the coats in just the way that the chain says.
+  claim if succeeds {
+    starts_rightful_chain(family.children_in(old @turn), old @wardrobe, move, result.chain)
+  }
+
+  claim if succeeds {
+    is_dressed_by(move, result.chain, old @wardrobe, result.dressed)
+  }
 
   // A move is one year, and only buying counts as a purchase or adds a coat.
   spec bought = if move is :buy(_, _, _) { 1 } else { 0 }
@@ -128,6 +140,32 @@ spec fn is_legal(family: Family, children: Children, wardrobe: Wardrobe, move: M
   }
 }
 
+spec fn starts_rightful_chain(
+  children: Children,
+  wardrobe: Wardrobe,
+  move: Move,
+  chain: [Rank],
+) -> Bool {
+  match move {
+    :buy(cousin, _, _) | :bring_down(_, cousin) =>
+      wardrobe.is_rightful_chain(children, cousin, chain)
+    :patch(_) => chain.is_empty()
+  }
+}
+
+// All that a move does to the coats, given its chain.
+pub spec fn is_dressed_by(move: Move, chain: [Rank], before: Wardrobe, after: Wardrobe) -> Bool {
+  count = before.coats.size
+  match move {
+    :buy(cousin, color, size) => after.coats.size == count + 1
+      and after.coats[count] == Coat { color, size, winters: 6, patches: 0 }
+      and is_handed_down(count, cousin, chain, before, after)
+    :patch(id) => chain.is_empty() and is_patched(id, before, after)
+    :bring_down(id, cousin) =>
+      after.coats.size == count and is_handed_down(id, cousin, chain, before, after)
+  }
+}
+
 spec fn keeps_warm(family: Family, turn: Int, wardrobe: Wardrobe, rank: Rank) -> Bool {
   coat = wardrobe.coat_of(rank)
   coat.size >= family.cousins[rank].sizes[turn] and coat.winters > 0
@@ -156,6 +194,8 @@ fn refusal(family: Family, children: Children, wardrobe: Wardrobe, move: Move) -
 }
 
 fn make_move(edit wardrobe: Wardrobe, children: Children, move: Move) -> List<Rank> {
+  claim starts_rightful_chain(children, old wardrobe, move, result)
+  claim is_dressed_by(move, result, old wardrobe, wardrobe)
   claim wardrobe.coats.size == old wardrobe.coats.size + if move is :buy(_, _, _) { 1 } else { 0 }
   claim every rank: Rank {
     if is_accepted(children, old wardrobe, move) {

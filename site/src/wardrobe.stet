@@ -103,12 +103,7 @@ fn Wardrobe.heir_to(self, children: Children, changed: [Rank], loose: Coat) -> R
 // The cousins who change coats, in order, when `first` is given one. Each of the others gets the
 // old coat of the one before, and the last one's old coat goes to the attic.
 pub fn Wardrobe.chain_from(self, children: Children, first: Rank) -> List<Rank> {
-  claim result.first() == first
-  claim has_no_repeats(result)
-  claim every link in 0..result.size {
-    loose = @coat_of(result[link]).washed()
-    @is_rightful(children, result[..link + 1], loose, result.get(link + 1))
-  }
+  claim @is_rightful_chain(children, first, result)
 
   var chain: List<Rank> = [first]
   while @heir_to(children, chain, @coat_of(chain[chain.size - 1]).washed()) is some(heir) {
@@ -116,6 +111,20 @@ pub fn Wardrobe.chain_from(self, children: Children, first: Rank) -> List<Rank> 
   }
 
   chain
+}
+
+// Nobody is in the chain twice, and each replaced coat goes where the rule for a loose coat sends
+// it.
+pub spec fn Wardrobe.is_rightful_chain(
+  self,
+  children: Children,
+  first: Rank,
+  chain: [Rank],
+) -> Bool {
+  chain.first() == first and has_no_repeats(chain) and every link in 0..chain.size {
+    loose = @coat_of(chain[link]).washed()
+    @is_rightful(children, chain[..link + 1], loose, chain.get(link + 1))
+  }
 }
 
 spec fn has_no_repeats(chain: [Rank]) -> Bool {
@@ -128,6 +137,7 @@ spec fn has_no_repeats(chain: [Rank]) -> Bool {
 pub fn Wardrobe.give(edit self, children: Children, gift: CoatId, first: Rank) -> List<Rank> {
   require gift < @coats.size and not @worn.has(gift)
   claim result == (old self).chain_from(children, first)
+  claim is_handed_down(gift, first, result, old self, self)
 
   // The coats move one place along the chain, and everyone else keeps theirs.
   claim @worn[first] == gift
@@ -177,6 +187,29 @@ pub fn Wardrobe.give(edit self, children: Children, gift: CoatId, first: Rank) -
   chain
 }
 
+// `first` has the gift, and each later cousin in the chain has the coat of the one before. The last
+// one's is in the attic. Each replaced coat has lost a size, and no other has moved or changed.
+pub spec fn is_handed_down(
+  gift: CoatId,
+  first: Rank,
+  chain: [Rank],
+  before: Wardrobe,
+  after: Wardrobe,
+) -> Bool {
+  chain.first() == first
+    and has_no_repeats(chain)
+    and not before.worn.has(gift)
+    and after.worn[first] == gift
+    and (every link in 1..chain.size { after.worn[chain[link]] == before.worn[chain[link - 1]] })
+    and (every rank: Rank { chain.has(rank) or after.worn[rank] == before.worn[rank] })
+    and not after.worn.has(before.worn[chain[chain.size - 1]])
+    and after.coats.size >= before.coats.size
+    and every id, coat in before.coats {
+      is_replaced = chain.any(rank => before.worn[rank] == id)
+      has_shrunk(coat, after.coats[id], if is_replaced { 1 } else { 0 })
+    }
+}
+
 spec fn has_shrunk(before: Coat, after: Coat, sizes: Int) -> Bool {
   after.size == before.size - sizes and after == Coat { ..before, size: after.size }
 }
@@ -188,6 +221,21 @@ pub fn Wardrobe.add(edit self, coat: Coat) -> CoatId {
 }
 
 pub fn Wardrobe.patch(edit self, id: CoatId) { @coats[id] = @coats[id].patched() }
+
+// One coat has another patch and six winters in it, and nothing else is different.
+pub spec fn is_patched(patched: CoatId, before: Wardrobe, after: Wardrobe) -> Bool {
+  patched < before.coats.size
+    and after.worn == before.worn
+    and after.coats.size == before.coats.size
+    and every id, coat in before.coats {
+      now = after.coats[id]
+      if id == patched {
+        now.patches == coat.patches + 1 and now == Coat { ..coat, winters: 6, patches: now.patches }
+      } else {
+        now == coat
+      }
+    }
+}
 
 // A winter wears out the coats that are worn, and spares those in the attic.
 pub fn Wardrobe.pass_winter(edit self) {
