@@ -37,6 +37,13 @@ fn Cousin.in_turn(self, turn: Int) -> Child {
 }
 
 pub fn Family.wardrobe(self) -> Wardrobe {
+  // Each cousin starts in their own coat, and the attic holds just the family's others.
+  claim every rank: Rank {
+    result.worn[rank] == rank and result.coats[rank] == @cousins[rank].coat
+  }
+
+  claim result.coats[cousin_count..] == @attic
+
   [a, b, c, d, e] = @cousins
   Wardrobe([a.coat, b.coat, c.coat, d.coat, e.coat], @attic)
 }

@@ -32,7 +32,12 @@ pub type Game {
   pub readonly ending: Ending? = none,
 }
 
-pub fn Game.new(family: Family) -> Game { Game { wardrobe: family.wardrobe() } }
+pub fn Game.new(family: Family) -> Game {
+  claim result.turn == 0 and result.purchases == 0 and result.ending is none
+  claim result.wardrobe == family.wardrobe()
+
+  Game { wardrobe: family.wardrobe() }
+}
 
 // What a move did. `dressed` is the wardrobe after the move, and before the winter wore it.
 pub data Year { chain: List<Rank>, dressed: Wardrobe, cold: List<Rank> }
@@ -120,6 +125,13 @@ pub fn Game.play(edit self, family: Family, move: Move) -> Year {
   }
 
   year
+}
+
+// Plays a move on a copy. Returns none if it's refused.
+pub fn Game.outcome_of(self, family: Family, move: Move) -> (Year, Game)? {
+  var next = self
+  year = next.play(family, move) catch _ { return none }
+  (year, next)
 }
 
 // The moves that the rules allow. The numbers here and below are written out, so that a slip in one

@@ -22,6 +22,9 @@ pub type Wardrobe { pub readonly coats: List<Coat>, pub readonly worn: [CoatId; 
   }
 
 pub fn Wardrobe.new(worn: [Coat; cousin_count], attic: [Coat]) -> Wardrobe {
+  claim result.coats == worn[..] + attic
+  claim every rank: Rank { result.worn[rank] == rank }
+
   var coats = List<Coat>()
   coats.extend(worn)
   coats.extend(attic)
