@@ -230,4 +230,8 @@ fn cousin(name: Str, sizes: List<Size>, loves: Color, hates: List<Color>, coat: 
 fn coat(color: Color, size: Int, winters: Winters) -> Coat { Coat { color, size, winters } }
 
 // A win at par earns three stars, and each extra purchase costs one, down to the last.
-pub fn Chapter.stars_for(self, purchases: Int) -> Int { (3 - (purchases - @par)).clamp(1, 3) }
+pub fn Chapter.stars_for(self, purchases: Int) -> Int {
+  claim result == if purchases <= @par { 3 } else if purchases == @par + 1 { 2 } else { 1 }
+
+  (3 - (purchases - @par)).clamp(1, 3)
+}

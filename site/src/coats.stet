@@ -17,7 +17,11 @@ pub Color is Json
 
 pub data Coat { color: Color, size: Int, winters: Winters, patches: Int = 0 }
 
-pub fn Coat.washed(self) -> Coat { Coat { ..self, size: @size - 1 } }
+pub fn Coat.washed(self) -> Coat {
+  claim result.size == @size - 1 and result == Coat { ..self, size: result.size }
+
+  Coat { ..self, size: @size - 1 }
+}
 
 pub fn Coat.patched(self) -> Coat {
   Coat { ..self, winters: full_winters, patches: @patches + 1 }

@@ -25,6 +25,9 @@ pub data Draft {
 
 // The choices that make up a move.
 pub fn Draft.of(family: Family, turn: Int, move: Move) -> Draft {
+  // So the move that's filled in for a hint is the one that Grandmother suggested.
+  claim result.move(family, turn) == move
+
   match move {
     :buy(cousin, color, size) => Draft {
       cousin,
@@ -67,6 +70,13 @@ pub type Forecast = unfinished | refused(Text) | ready(Entry)
 
 // The forecast is the move itself, played on a copy, so it can't differ from what then happens.
 pub fn Draft.forecast(self, family: Family, game: Game) -> Forecast {
+  spec chosen = @move(family, game.turn)
+  claim match result {
+    :unfinished => chosen is none
+    :refused(_) => chosen is some(move) and not game.allows(family, move)
+    :ready(entry) => chosen == entry.move and entry.before == game and entry.is_true_to(family)
+  }
+
   move = @move(family, game.turn) else return :unfinished
   entry = Entry.of(family, game, move) catch refusal {
     return :refused(refusal_text(family, game, move, refusal))

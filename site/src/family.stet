@@ -50,6 +50,10 @@ pub fn Family.wardrobe(self) -> Wardrobe {
 
 // How many of the story's winters, from this one on, a cousin would be warm in an unpatched coat.
 pub fn Cousin.warm_winters(self, turn: Int, coat: Coat) -> Int {
+  claim 0 <= result <= coat.winters and turn + result <= @sizes.size
+  claim every later in turn..turn + result { @sizes[later] <= coat.size }
+  claim result == coat.winters or turn + result == @sizes.size or @sizes[turn + result] > coat.size
+
   outgrown_in = @sizes[turn..].find_where(size => size > coat.size) else (@sizes.size - turn)
   min(outgrown_in, coat.winters)
 }

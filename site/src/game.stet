@@ -218,6 +218,9 @@ fn make_move(edit wardrobe: Wardrobe, children: Children, move: Move) -> List<Ra
   match move {
     :buy(cousin, color, size) => {
       gift = wardrobe.add(new_coat(color, size))
+
+      // A coat that nobody wears yet makes no difference to where the others go.
+      prove every rank: Rank { wardrobe.coat_of(rank) == (old wardrobe).coat_of(rank) }
       wardrobe.give(children, gift, cousin)
     }
     :patch(id) => {

@@ -21,6 +21,7 @@ pub fn Record.update(edit self, moves: List<Move>, won_with: Size?) {
   claim if old @best is some(before) { @best is some(now) and now <= before }
   claim if won_with is some(purchases) { @best is some(now) and now <= purchases }
   claim @best == old @best or @best == won_with
+  claim @moves == moves
 
   @moves = moves
   if won_with is some(purchases) { @best = min(purchases, @best else purchases) }

@@ -31,6 +31,13 @@ pub spec fn Entry.is_true_to(self, family: Family) -> Bool {
 
 // The coat that was bought, patched or brought down.
 pub fn Entry.coat_id(self) -> CoatId {
+  // If there's a chain, it's the coat that the first cousin ends up in.
+  claim if @year.chain.first() is some(first) {
+    result == @year.dressed.worn[first]
+  } else {
+    @move == :patch(result)
+  }
+
   match @move {
     :buy(_, _, _) => @before.wardrobe.coats.size
     :patch(id) | :bring_down(id, _) => id

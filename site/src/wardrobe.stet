@@ -52,6 +52,8 @@ pub fn Wardrobe.attic(self) -> List<CoatId> {
 }
 
 pub fn Wardrobe.objection(self, children: Children, rank: Rank, offered: Coat) -> Objection? {
+  claim result == children[rank].objection(offered, @coats[@worn[rank]])
+
   children[rank].objection(offered, @coat_of(rank))
 }
 

@@ -12,6 +12,8 @@ pub fn coat_name(coat: Coat) -> Text { "{coat.color.name} {coat.size}" }
 
 // The move comes first, and then a line for each coat that it displaced.
 pub fn lines_of(family: Family, entry: Entry) -> List<Line> {
+  claim result.size == entry.year.chain.size + 1
+
   var lines: List<Line> = [Line { coat: entry.coat(), text: headline(family, entry) }]
   for link in 0..entry.year.chain.size { lines.push(handover(family, entry, link)) }
   lines
