@@ -41,9 +41,10 @@ fn win_within(family: Family, game: Game, budget: Int) -> List<Move>? {
 
 // A coat is washed at most once a year, so the red one may be too big to ever reach the youngest.
 fn can_shrink_in_time(family: Family, game: Game) -> Bool {
+  if game.wardrobe.coat_of(youngest).color == :red { return true }
   years_left = family.years() - game.turn
-  last_size = family.cousins[youngest].sizes[family.years() - 1]
-  game.wardrobe.coats.any(it => it.color == :red and it.size - years_left <= last_size + max_room)
+  tallest = family.cousins[youngest].sizes.max() else return false
+  game.wardrobe.coats.any(it => it.color == :red and it.size - years_left <= tallest + max_room)
 }
 
 // Every move that the rules allow is here, among some that they don't. The free ones come first.
