@@ -110,6 +110,15 @@ pub fn Game.play(edit self, family: Family, move: Move) -> Year {
     }
   }
 
+  // Nobody is put in a coat that they'd refuse, whether it's the gift or a hand-me-down.
+  claim if succeeds {
+    every rank: Rank {
+      offered = result.dressed.coat_of(rank)
+      result.dressed.worn[rank] == (old @wardrobe).worn[rank]
+        or (old @wardrobe).objection(family.children_in(old @turn), rank, offered) is none
+    }
+  }
+
   if @ending is not none { fail Refusal.story_is_over }
   children = family.children_in(@turn)
   if refusal(family, children, @wardrobe, move) is some(reason) { fail reason }
@@ -212,6 +221,13 @@ fn make_move(edit wardrobe: Wardrobe, children: Children, move: Move) -> List<Ra
   claim every rank: Rank {
     if is_accepted(children, old wardrobe, move) {
       is_no_worse_off(children[rank], old wardrobe, wardrobe, rank)
+    }
+  }
+
+  claim every rank: Rank {
+    if is_accepted(children, old wardrobe, move)
+        and wardrobe.worn[rank] != (old wardrobe).worn[rank] {
+      (old wardrobe).objection(children, rank, wardrobe.coat_of(rank)) is none
     }
   }
 

@@ -42,6 +42,7 @@ pub fn Wardrobe.attic(self) -> List<CoatId> {
   }
 
   claim every id in result { id < @coats.size }
+  claim every id in 0..@coats.size { result.has(id) == not @worn.has(id) }
 
   var ids = List<CoatId>()
   for id in 0..@coats.size {
