@@ -40,3 +40,34 @@ test "Grandmother says when par is out of reach, and when a year has to be taken
   tab.click("Hint")
   expect tab.texts(css(".hint"))[0].contains("The best you can do now is 2 coats bought.")
 }
+
+test "a story in which everyone is still warm can be lost, and she finds the year that lost it" {
+  tab = open_tab("/")
+  tab.click("Album")
+  tab.click("The Parks")
+  for steps in [
+    ["For Theo", "blue", "6 huge"],
+    ["For Joon", "yellow", "7 snug"],
+    ["For Joon", "yellow", "9 roomy"],
+    ["For Theo", "yellow", "9 huge"],
+  ] {
+    for step in steps { tab.click(step) }
+    go(tab, buy)
+  }
+
+  tab.click("Hint")
+  expect tab.is_visible("Autumn 1986") and tab.count(css(".ending")) == 0
+  expect tab.texts(css(".hint")) == ["There’s no way through from here, dear. Try 1984 again"]
+
+  tab.click("Try 1984 again")
+  expect tab.is_visible("Autumn 1984") and tab.texts(css(".diary button")) == ["1982", "1983"]
+  expect tab.is_visible("Bought 2 · par 2") and tab.count(css(".hint")) == 0
+  for _ in 0..4 {
+    if tab.is_disabled("Hint") { break }
+    tab.click("Hint")
+    expect tab.texts(css(".hint"))[0].contains("The best you can do now is 3 coats bought.")
+    go(tab, css(".go"))
+  }
+
+  expect tab.is_visible("Nobody was ever cold, and you bought 3 coats. It can be done with 2.")
+}

@@ -1,4 +1,5 @@
 // A search that takes no shortcuts, for the solver and the hints to be compared with.
+import random
 import ./coats { Color }
 import ./family { Family }
 import ./game { Game, Move }
@@ -32,4 +33,19 @@ pub fn fewest_purchases(family: Family, game: Game) -> Int? {
   }
 
   legal_moves(family, game).filter_map(((_, next)) => fewest_purchases(family, next)).min()
+}
+
+// Plays a whole story at random, and only lets someone go cold when every move would.
+pub fn wander(family: Family, seed: Int) -> List<Move> {
+  var rng = random.new(seed), game = Game(family), moves = List<Move>()
+  while game.ending is none {
+    all = legal_moves(family, game)
+    warm = all.filter(((_, next)) => next.ending != :someone_cold)
+    choices = if warm.is_empty() { all } else { warm }
+    (move, next) = choices[rng.below(choices.size)]
+    moves.push(move)
+    game = next
+  }
+
+  moves
 }
