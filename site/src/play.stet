@@ -32,6 +32,22 @@ pub live forecast = @draft.forecast(@family, @game)
 pub live is_choosing = @game.ending is none and @showing is none
 pub live scene = @showing?.frame.scene else Scene.of(@game.turn, @game.wardrobe)
 
+// The portrait shows the game as it stands, or else acts out the year that led to it.
+tested claim if @showing is some(it) {
+  @story.entries.last() == it.entry and @scene == it.frame.scene
+} else {
+  @scene == Scene.of(@game.turn, @game.wardrobe)
+}
+
+// A hint is never left over from another position.
+tested claim if @hint is some(:suggest(entry, _)) { entry.before == @game }
+tested claim if @hint is some(:go_back(turn)) { turn < @story.entries.size }
+
+// A win is always in the album by the time that it shows.
+tested claim if @game.ending == :won {
+  @progress.record_of(@family.first_year).best is some(best) and best <= @game.purchases
+}
+
 pub fn choose_kind(kind: Kind) {
   if @is_choosing { @draft.kind = kind }
 }

@@ -1,5 +1,5 @@
 import test_tabs { becomes_true, css, open_tab, wait }
-import ./steps { bring_down, go, buy, win_at_par, worn }
+import ./steps { bring_down, go, buy, buy_for_ada, win_at_par, worn }
 
 with test_tabs
 
@@ -90,4 +90,35 @@ test "a story that keeps everyone warm can still run out of winters" {
     "Everyone kept warm, but 1961 was the last chance to get the red coat onto Zuri."
   )
   expect tab.texts(css(".purse.over")) == ["Bought 3 · par 1"]
+}
+
+test "a hint goes away with the position that it was for" {
+  tab = open_tab("/")
+  buy_for_ada(tab)
+  tab.press("h")
+  expect tab.count(css(".hint")) == 1
+  tab.press("u")
+  expect tab.count(css(".hint")) == 0 and tab.is_disabled(buy)
+
+  for key in ["p", "3", "w", "h"] { tab.press(key) }
+  expect tab.texts(css(".hint button")) == ["Try 1951 again"]
+  tab.press("u")
+  expect tab.count(css(".hint")) == 0
+}
+
+test "two tabs that play at once end up in the same story, and keep the win" {
+  (first, second) = (open_tab("/"), open_tab("/"))
+  win_at_par(first)
+  for key in "uhwuhwuuhwhw".chars {
+    first.press("{key}")
+    second.press("{key}")
+  }
+
+  wait(20s)
+  expect worn(first) == worn(second)
+  expect first.texts(css(".diary li")) == second.texts(css(".diary li"))
+  for tab in [first, second] {
+    tab.click("Album")
+    expect tab.texts(css(".album .total")) == ["3 of 24 stars"]
+  }
 }

@@ -1,5 +1,10 @@
-import test_tabs { BrowserTab, css, open_tab }
-import ./steps { buy_for_ada, go, patch }
+import test_tabs { BrowserTab, css, open_tab, wait }
+import ./advice { advise }
+import ./chapters { chapters }
+import ./frames { frames_of }
+import ./game { Move }
+import ./story { Story }
+import ./steps { buy_for_ada, go, patch, worn }
 
 with test_tabs
 
@@ -20,6 +25,49 @@ test "each coat is drawn on its wearer, or on a hook of its own" {
   // Two green coats hang before the yellow one.
   expect tab.texts(css(".hung")) == ["1", "11", "10"]
   expect x_of(tab, ".hung[data-color=yellow]") == 304 + 2 * 88
+}
+
+// Reads each coat back from the portrait, and each cousin's from their card.
+fn expect_drawn(tab: BrowserTab, scene: Scene) {
+  expect tab.texts(css(".coat .tag")) == scene.coats.map(it => "{it.coat.size}")
+  for id, placed in scene.coats {
+    coat = ".coat:nth-child({id + 1} of .coat)[data-color={placed.coat.color.name}]"
+    match placed.spot {
+      :on(rank) | :above(rank) => expect x_of(tab, "{coat}:not(.hung)") == 108 + 196 * rank
+      :wash => expect x_of(tab, "{coat}:not(.hung)") == 162
+      :attic(hook, _) => expect x_of(tab, "{coat}.hung") == 304 + 88 * hook
+    }
+
+    if placed.spot is :on(rank) {
+      expect worn(tab)[rank] == "{placed.coat.color.name} {placed.coat.size}"
+    }
+  }
+}
+
+test "a whole story is drawn frame by frame, with each coat where its scene has it" {
+  set_time_limit(3m)
+  chapter = chapters[4]
+  tab = open_tab("/")
+  tab.click("Album")
+  tab.click(chapter.title)
+
+  var moves = List<Move>()
+  while advise(chapter.family, Story.replay(chapter.family, moves)) is some(:suggest(entry, _)) {
+    moves.push(entry.move)
+    for key in ["h", "w"] { tab.press(key) }
+    for frame in frames_of(entry) {
+      wait(frame.hold / 2)
+      expect_drawn(tab, frame.scene)
+      wait(frame.hold / 2)
+    }
+
+    wait(100ms)
+    expect_drawn(tab, Scene.of(entry.after.turn, entry.after.wardrobe))
+  }
+
+  // The story had all three kinds of move.
+  expect tab.is_visible("Bo has the red coat!") and moves.any(it => it is :patch(_))
+  expect moves.any(it => it is :buy(_, _, _)) and moves.any(it => it is :bring_down(_, _))
 }
 
 test "the faces show who's cold, and who has a favorite color on" {

@@ -16,11 +16,11 @@ pub fn legal_moves(family: Family, game: Game) -> List<(Move, Game)> {
     }
   }
 
-  var legal = List<(Move, Game)>()
+  // A refused move changes nothing, so only one that's accepted needs a fresh copy after it.
+  var legal = List<(Move, Game)>(), next = game
   for move in moves {
-    var next = game
     _ = next.play(family, move) catch _ { continue }
-    legal.push((move, next))
+    legal.push((move, replace(edit next, game)))
   }
 
   legal
