@@ -3,7 +3,8 @@ import json { Json }
 import ./coats { Child, Coat, Color, Objection, full_winters }
 import ./family { Family }
 import ./wardrobe {
-  Children, CoatId, Rank, Wardrobe, cousin_count, is_handed_down, is_patched, is_wintered, youngest,
+  Children, CoatId, Rank, Wardrobe, cousin_count, heir_ignores_attic, is_handed_down, is_patched,
+  is_wintered, youngest,
 }
 
 pub type Move =
@@ -234,10 +235,26 @@ fn make_move(edit wardrobe: Wardrobe, children: Children, move: Move) -> List<Ra
   match move {
     :buy(cousin, color, size) => {
       gift = wardrobe.add(new_coat(color, size))
+      spec stocked = wardrobe
+      chain = wardrobe.give(children, gift, cousin)
 
-      // A coat that nobody wears yet makes no difference to where the others go.
-      prove every rank: Rank { wardrobe.coat_of(rank) == (old wardrobe).coat_of(rank) }
-      wardrobe.give(children, gift, cousin)
+      // The chain that's rightful with the new coat in the attic is the one that was without it.
+      prove every rank: Rank { stocked.coat_of(rank) == (old wardrobe).coat_of(rank) }
+      prove every link in 0..chain.size {
+        loose = (old wardrobe).coat_of(chain[link]).washed()
+        (old wardrobe).is_rightful(children, chain[..link + 1], loose, chain.get(link + 1))
+      } by {
+        heir_ignores_attic(
+          stocked,
+          old wardrobe,
+          children,
+          chain[..link + 1],
+          stocked.coat_of(chain[link]).washed(),
+          chain.get(link + 1),
+        )
+      }
+
+      chain
     }
     :patch(id) => {
       wardrobe.patch(id)

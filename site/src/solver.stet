@@ -66,13 +66,13 @@ fn win_within(family: Family, game: Game, budget: Int) -> List<Move>? {
   var best: List<Move>? = none, limit = budget
   candidates = moves_to_try(family, game)
   for at, move in candidates {
-    invariant limit <= budget
     invariant if best is some(plan) {
       wins(family, game, plan) and cost_of(plan) == limit + 1 and limit < budget
     } else {
       limit == budget
     }
 
+    // No win that starts with a move that has been tried is cheaper than the best so far.
     invariant every moves: List<Move> {
       if wins(family, game, moves) and candidates[..at].has(moves[0]) { cost_of(moves) > limit }
     }
@@ -113,6 +113,8 @@ spec fn is_red_in_reach(family: Family, game: Game) -> Bool {
   }
 }
 
+// A win takes no more moves than there are years left, and can only start with the red coat in
+// reach.
 spec fn is_in_time(family: Family, game: Game, moves: [Move]) -> Bool {
   if game.ending is none {
     moves.size <= family.years() - game.turn and is_red_in_reach(family, game)
@@ -156,9 +158,7 @@ fn gifts_of(attic: [CoatId]) -> List<Move> {
   claim has_gifts(result, attic)
 
   var moves = List<Move>()
-  for at, id in attic {
-    invariant has_gifts(moves, attic[..at])
-
+  for id in attic {
     for rank in 0..cousin_count { moves.push(:bring_down(id, rank)) }
   }
 
@@ -176,8 +176,6 @@ fn purchases_for(children: Children, shop: [Color]) -> List<Move> {
 
   var moves = List<Move>()
   for rank, child in children {
-    invariant has_purchases(moves, children, rank, shop)
-
     for at, color in shop {
       invariant has_purchases(moves, children, rank, shop)
       invariant has_purchases(moves, children, rank + 1, shop[..at])

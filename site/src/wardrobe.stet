@@ -71,7 +71,7 @@ spec fn Wardrobe.would_take(
 
 // The rule for a loose coat. It goes to the closest fit among the cousins who would take it, the
 // older of two wins a tie, and it's only left over if nobody would take it.
-spec fn Wardrobe.is_rightful(
+pub spec fn Wardrobe.is_rightful(
   self,
   children: Children,
   changed: [Rank],
@@ -130,6 +130,25 @@ pub spec fn Wardrobe.is_rightful_chain(
   chain.first() == first and has_no_repeats(chain) and every link in 0..chain.size {
     loose = @coat_of(chain[link]).washed()
     @is_rightful(children, chain[..link + 1], loose, chain.get(link + 1))
+  }
+}
+
+// Only the coats that are worn decide who gets a loose one, so buying a coat doesn't change a
+// chain.
+pub proof fn heir_ignores_attic(
+  a: Wardrobe,
+  b: Wardrobe,
+  children: Children,
+  changed: [Rank],
+  loose: Coat,
+  heir: Rank?,
+) {
+  require every rank: Rank { a.coat_of(rank) == b.coat_of(rank) }
+  claim a.is_rightful(children, changed, loose, heir)
+    == b.is_rightful(children, changed, loose, heir)
+
+  prove every rank: Rank {
+    a.would_take(children, changed, rank, loose) == b.would_take(children, changed, rank, loose)
   }
 }
 
