@@ -43,7 +43,7 @@ tested claim if @showing is some(it) {
 tested claim if @hint is some(:suggest(entry, _)) { entry.before == @game }
 tested claim if @hint is some(:go_back(turn)) { turn < @story.entries.size }
 
-// A win is always in the album by the time that it shows.
+// A win that was played on the page is in the album by the time that it shows.
 tested claim if @game.ending == :won {
   @progress.record_of(@family.first_year).best is some(best) and best <= @game.purchases
 }

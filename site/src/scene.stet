@@ -18,8 +18,12 @@ pub spec fn is_orderly(coats: [Placed]) -> Bool {
       any placed in coats { placed.spot == :on(rank) }
     })
     and every a, first in coats {
-      every b, second in coats { a == b or first.spot != second.spot }
+      every b, second in coats { a == b or are_apart(first.spot, second.spot) }
     }
+}
+
+spec fn are_apart(a: Spot, b: Spot) -> Bool {
+  if a is :attic(first, _) and b is :attic(second, _) { first != second } else { a != b }
 }
 
 pub fn Scene.new(turn: Int, take coats: List<Placed>) -> Scene {
