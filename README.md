@@ -33,34 +33,81 @@ in Chromium.
 
 These hold for any family and any coats, and not only the eight in the album.
 
+**Moves.** All of this is proved of `Game.play`, which is what the page calls.
+
+- A move is accepted exactly when the story isn't over and it's one of these: buying a coat in one
+  of the shop's colors, other than red, for a cousin who accepts it; bringing a coat down from the
+  attic for a cousin who accepts it; or patching a coat that has fewer than six winters left. A
+  refused move changes nothing.
+- The cousin who was chosen gets the coat that was chosen, unwashed. Each loose coat then goes to
+  the closest fit among the cousins who accept it, and the older wins a tie. It goes to the attic
+  only if nobody who hasn't changed yet would accept it.
+- No cousin changes coats twice in one chain, and those outside it keep theirs. Each replaced coat
+  shrinks by exactly one size, and no other coat changes.
 - Every coat is on exactly one child or in the attic, and every child has exactly one on. A coat
   that's shown in the washtub is only the animation of a move that has already been made.
-- A loose coat goes to the closest fit among the cousins who accept it, and the older wins a tie. It
-  goes to the attic only if nobody who hasn't changed yet would accept it.
-- No cousin changes coats twice in one chain, and those outside it keep theirs.
-- In a chain, each replaced coat shrinks by exactly one size, and no other coat changes.
+- A new coat has six winters in it. A patch gives one coat six winters, and moves nothing.
 - A move never makes a cousin cold who'd have been warm that winter without it, and never puts
-  anyone in a color that they hate.
-- A move that doesn't end the story takes exactly one year, and a refused move changes nothing. Only
+  anyone in a color that they hate, or in any other coat that they'd refuse.
+- A move that doesn't end the story takes exactly one year. The next starts with everyone in the
+  coats that the move left them, each with one winter less, and with the attic's as they were. Only
   buying adds a coat or counts as a purchase.
 - A year is a win exactly when everyone is warm and the youngest is in red, and ends the story as a
-  cold winter exactly when someone isn't warm.
-- Updating a chapter's record never makes its best score worse.
+  cold winter exactly when someone isn't warm. Otherwise the story runs out exactly in the last year
+  of the eldest's growth chart.
+
+**Stories.**
+
+- A story is its saved moves, played in order from the family's own coats, up to the first that's
+  refused. A forecast is the chosen move, played in the same way.
+- Updating a chapter's record never makes its best score worse. A score at par earns three stars,
+  one more earns two, and any higher one earns one.
+
+**Hints.** "Any way to win" means any list of moves that `Game.play` accepts and that ends in a win.
+
+- The solver's plan wins, and no way to win buys fewer coats. If it finds no plan, there's no way to
+  win. Its shortcut is part of that proof.
+- The move that Grandmother suggests starts such a plan, the number of coats that she names is
+  right, and the choices that she fills in make that move.
+- She only says that there's no way through when there's none, and then names the latest year from
+  which there was one.
+
+**The portrait.** A scene is the list of coats and places that the portrait is drawn from.
+
+- A wardrobe's scene has each coat as the wardrobe does: on its wearer, or on a hook of its own.
+- In every frame of a year, each coat is in one place and each cousin has exactly one on. The
+  cousins change one at a time, in the chain's order, and each replaced coat goes to the tub and
+  shrinks there. The last frames show the coats as the move left them.
+- The count of warm years on a growth chart runs until the coat is outgrown or worn through, or the
+  story ends.
+
+**Where the proofs stop.** They're about calls that return, so they don't rule out a panic, such as
+from a growth chart that's shorter than the eldest's, or say how long a hint takes. They say nothing
+about the figures in `chapters`, the views, or how `play` joins the parts together.
 
 ## What's only tested
 
-- Which moves are allowed, that a move starts its chain with the coat and the cousin that were
-  chosen, and what patches and winters do to a coat. Random games are compared with a separate,
-  plain model of the rules.
-- That each chapter can be won at par and no lower. The solver says so, and on a small family it's
-  compared with a search that takes no shortcuts. Following the hints wins every chapter at par.
-- All that the page shows and saves: the forecast, the portrait, the growth charts, the animation,
-  undo, the keys, reloading, a damaged save, two tabs and a phone's width.
+- That each chapter's par is what the solver finds, which is all that "It can't be done with fewer"
+  needs beyond the proof. A search with no shortcuts agrees, and is also compared with the solver at
+  every position that the eight chapters can reach. So no legal move or search panics in any of
+  those.
+- That the chapters' growth charts cover their stories, and that each has one red coat.
+- That the page shows the scene of the game as it stands, or a frame of its latest year; that a hint
+  is never left over from another position; and that a win has been recorded by the time it shows.
+  These are the four `tested claim`s in `play`, which page tests check after each event.
+- That the portrait and the cards draw what the scene says. One whole story of the Parks is read
+  back frame by frame.
+- All else that the page shows and saves: the sentences, the arrows, the growth charts, undo and
+  going back, the keys, reloading, a damaged save, two tabs and a phone's width.
+
+Random games are also compared with a separate, plain model of the rules, in case a claim and the
+code share a mistake.
 
 ## The code
 
 It's all in site/src. The rules are in `coats`, `wardrobe`, `family` and `game`, and the puzzles in
-`chapters`. `play` holds the page's state, which is mostly a list of moves that `story` plays again.
+`chapters`. `solver` and `advice` make the hints, and `scene` and `frames` say where each coat is
+drawn. `play` holds the page's state, which is mostly a list of moves that `story` plays again.
 `portrait` and `planner` are the main views.
 
 The page uses Stet's look, icons, dialog, tabs and shortcuts. It leaves out extra/undo, since the
