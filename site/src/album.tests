@@ -113,6 +113,29 @@ test "another tab can open a short chapter while this one acts out a long one" {
   expect worn(first) == ["red 8", "blue 9", "green 7", "yellow 6", "green 2"]
 }
 
+test "a move that's made before another tab's save is heard of doesn't replace that tab's years" {
+  tab = open_tab("/")
+  tab.click("For Ada")
+  two_years = `{"records":[[1951,{"moves":[{"buy":[0,"brown",9]},{"patch":0}]}]]}`
+  tab.store(:local, "hand-me-down-coats", two_years, is_heard: false)
+  tab.click(buy)
+  expect tab.stored(:local, "hand-me-down-coats") == two_years
+  expect tab.is_visible("Autumn 1953")
+}
+
+test "a year isn't acted out over a chapter that another tab has just opened" {
+  tab = open_tab("/")
+  tab.click("Album")
+  tab.click("The Riveras")
+  for key in "hwwhwwhwwhwwh".chars { tab.press("{key}") }
+  saved = tab.stored(:local, "hand-me-down-coats") else panic("nothing was saved")
+  in_hartleys = saved.replace(`"open_year":2014`, `"open_year":1951`)
+  tab.store(:local, "hand-me-down-coats", in_hartleys, is_heard: false)
+  tab.press("w")
+  expect tab.is_visible("Autumn 1951")
+  expect worn(tab) == ["red 8", "blue 9", "green 7", "yellow 6", "green 2"]
+}
+
 test "the album gives each chapter's length and par" {
   tab = open_tab("/")
   tab.click("Album")
