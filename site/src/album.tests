@@ -13,6 +13,10 @@ fn win_with_two(tab: BrowserTab) {
   go(tab, buy)
 }
 
+fn press_keys(tab: BrowserTab, keys: Str) {
+  for key in keys.chars { tab.press("{key}") }
+}
+
 fn album_stars(tab: BrowserTab) -> List<Text> {
   tab.click("Album")
   total = tab.texts(css(".album .total"))
@@ -127,13 +131,33 @@ test "a year isn't acted out over a chapter that another tab has just opened" {
   tab = open_tab("/")
   tab.click("Album")
   tab.click("The Riveras")
-  for key in "hwwhwwhwwhwwh".chars { tab.press("{key}") }
+  press_keys(tab, "hwwhwwhwwhwwh")
   saved = tab.stored(:local, "hand-me-down-coats") else panic("nothing was saved")
   in_hartleys = saved.replace(`"open_year":2014`, `"open_year":1951`)
   tab.store(:local, "hand-me-down-coats", in_hartleys, is_heard: false)
   tab.press("w")
   expect tab.is_visible("Autumn 1951")
   expect worn(tab) == ["red 8", "blue 9", "green 7", "yellow 6", "green 2"]
+}
+
+// Each button that changes the saved moves is tried against each kind of change in another tab.
+test "a tab that's behind leaves the save as it is, and catches up" {
+  set_time_limit(120s)
+  (tab, other) = (open_tab("/"), open_tab("/", browser: "other"))
+  for it in [tab, other] { press_keys(it, "hwwhww") }
+  match each(0..4) {
+    0 => press_keys(other, "uuhwwp3ww")
+    1 => press_keys(other, "u")
+    2 => press_keys(other, "hww")
+    else => for step in ["Album", "The Parks"] { other.click(step) }
+  }
+
+  tab.press("h")
+  saved = other.stored(:local, "hand-me-down-coats")
+  tab.store(:local, "hand-me-down-coats", saved, is_heard: false)
+  tab.click(each(bring_down, "Undo", "Start over", "Go back to 1952"))
+  expect tab.stored(:local, "hand-me-down-coats") == saved
+  expect tab.screen() == other.screen()
 }
 
 test "the album gives each chapter's length and par" {
