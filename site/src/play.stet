@@ -6,7 +6,7 @@ import ./coats { Color }
 import ./draft { Draft, Kind }
 import ./frames { Frame, frames_of }
 import ./game { Move }
-import ./progress { Progress, Record }
+import ./progress { Progress }
 import ./scene { Scene }
 import ./story { Entry, Story }
 import ./wardrobe { CoatId, Rank }
@@ -76,8 +76,7 @@ pub fn choose_coat(id: CoatId) {
 pub fn make_move() {
   :ready(ready) = @forecast else return
   entry = copy ready
-  set_moves(@story.moves() + [entry.move])
-  act_out(entry)
+  if set_moves(@story.moves() + [entry.move]) { act_out(entry) }
 }
 
 action act_out(entry: Entry) {
@@ -104,18 +103,22 @@ pub fn ask_grandmother() {
 }
 
 // Takes back every move from that turn on.
-pub fn go_back_to(turn: Int) { set_moves(@story.moves()[..turn]) }
+pub fn go_back_to(turn: Int) { _ = set_moves(@story.moves()[..turn]) }
 
 pub fn undo() {
   if not @story.entries.is_empty() { go_back_to(@story.entries.size - 1) }
 }
 
-fn set_moves(moves: List<Move>) {
+// Returns false if another tab has saved something that this one hadn't heard of. The page then
+// shows that instead.
+fn set_moves(moves: List<Move>) -> Bool {
+  seen = copy @progress
   first_year = @family.first_year
   outcome = Story.replay(@family, moves).game
   won_with: Size? = if outcome.ending == :won { outcome.purchases } else { none }
-  @saved.change(it => it.records.get_or_insert(first_year, Record {}).update(moves, won_with))
+  is_set = @saved.change(it => it.set_moves(seen, first_year, moves, won_with))
   clear_desk()
+  is_set
 }
 
 pub fn open(chapter: Chapter) {

@@ -15,8 +15,37 @@ pub fn Progress.record_of(self, first_year: Int) -> Record {
   @records.get(first_year) else Record {}
 }
 
+// Replaces a chapter's moves, unless the save is no longer the one that the player has `seen`.
 // `won_with` is the number of purchases, if these moves win.
-pub fn Record.update(edit self, moves: List<Move>, won_with: Size?) {
+pub fn Progress.set_moves(
+  edit self,
+  seen: Progress,
+  first_year: Int,
+  moves: List<Move>,
+  won_with: Size?,
+) -> Bool {
+  // What another tab has saved is never replaced unseen.
+  claim result == (old self == seen)
+  claim if not result { identical(self, old self) }
+
+  // The moves go to that chapter, along with any win, and all else stays as it was.
+  claim if result { @record_of(first_year).moves == moves }
+  claim if result and won_with is some(purchases) {
+    @record_of(first_year).best is some(best) and best <= purchases
+  }
+
+  claim @open_year == old @open_year
+  claim every year: Int { year == first_year or @record_of(year) == (old self).record_of(year) }
+  claim if (old self).record_of(first_year).best is some(before) {
+    @record_of(first_year).best is some(now) and now <= before
+  }
+
+  if self != seen { return false }
+  @records.get_or_insert(first_year, Record {}).update(moves, won_with)
+  true
+}
+
+fn Record.update(edit self, moves: List<Move>, won_with: Size?) {
   // A best score is never lost or made worse, by an undo or by a costlier win.
   claim if old @best is some(before) { @best is some(now) and now <= before }
   claim if won_with is some(purchases) { @best is some(now) and now <= purchases }
