@@ -3,6 +3,8 @@ import ./steps { bring_down, buy, buy_for_ada, go, patch, win_at_par, worn }
 
 with test_tabs
 
+const two_years = `{"records":[[1951,{"moves":[{"buy":[0,"brown",9]},{"patch":0}]}]]}`
+
 // The same as the best plan, but with a new coat in place of the patched one.
 fn win_with_two(tab: BrowserTab) {
   buy_for_ada(tab)
@@ -11,10 +13,6 @@ fn win_with_two(tab: BrowserTab) {
   go(tab, patch)
   tab.click("For Ada")
   go(tab, buy)
-}
-
-fn press_keys(tab: BrowserTab, keys: Str) {
-  for key in keys.chars { tab.press("{key}") }
 }
 
 fn album_stars(tab: BrowserTab) -> List<Text> {
@@ -120,7 +118,6 @@ test "another tab can open a short chapter while this one acts out a long one" {
 test "a move that's made before another tab's save is heard of doesn't replace that tab's years" {
   tab = open_tab("/")
   tab.click("For Ada")
-  two_years = `{"records":[[1951,{"moves":[{"buy":[0,"brown",9]},{"patch":0}]}]]}`
   tab.store(:local, "hand-me-down-coats", two_years, is_heard: false)
   tab.click(buy)
   expect tab.stored(:local, "hand-me-down-coats") == two_years
@@ -131,7 +128,7 @@ test "a year isn't acted out over a chapter that another tab has just opened" {
   tab = open_tab("/")
   tab.click("Album")
   tab.click("The Riveras")
-  press_keys(tab, "hwwhwwhwwhwwh")
+  for key in "hwwhwwhwwhwwh".chars { tab.press("{key}") }
   saved = tab.stored(:local, "hand-me-down-coats") else panic("nothing was saved")
   in_hartleys = saved.replace(`"open_year":2014`, `"open_year":1951`)
   tab.store(:local, "hand-me-down-coats", in_hartleys, is_heard: false)
@@ -142,22 +139,21 @@ test "a year isn't acted out over a chapter that another tab has just opened" {
 
 // Each button that changes the saved moves is tried against each kind of change in another tab.
 test "a tab that's behind leaves the save as it is, and catches up" {
-  set_time_limit(120s)
-  (tab, other) = (open_tab("/"), open_tab("/", browser: "other"))
-  for it in [tab, other] { press_keys(it, "hwwhww") }
-  match each(0..4) {
-    0 => press_keys(other, "uuhwwp3ww")
-    1 => press_keys(other, "u")
-    2 => press_keys(other, "hww")
-    else => for step in ["Album", "The Parks"] { other.click(step) }
-  }
+  tab = open_tab("/")
+  tab.store(:local, "hand-me-down-coats", two_years)
+  for step in ["Attic", "yellow 10, 6 winters", "For Bert"] { tab.click(step) }
 
-  tab.press("h")
-  saved = other.stored(:local, "hand-me-down-coats")
+  // The other tab has played differently, gone back, gone on to win, or opened another chapter.
+  saved = each(
+    `{"records":[[1951,{"moves":[{"buy":[0,"brown",9]},{"patch":1}]}]]}`,
+    `{"records":[[1951,{"moves":[{"buy":[0,"brown",9]}]}]]}`,
+    `{"records":[[1951,{"moves":[{"buy":[0,"brown",9]},{"patch":0},{"bring_down":[6,1]}],"best":1}]]}`,
+    `{"open_year":1982,"records":[[1951,{"moves":[{"buy":[0,"brown",9]},{"patch":0}]}]]}`,
+  )
   tab.store(:local, "hand-me-down-coats", saved, is_heard: false)
   tab.click(each(bring_down, "Undo", "Start over", "Go back to 1952"))
   expect tab.stored(:local, "hand-me-down-coats") == saved
-  expect tab.screen() == other.screen()
+  expect tab.screen() == open_tab("/").screen()
 }
 
 test "the album gives each chapter's length and par" {
