@@ -74,6 +74,18 @@ test "a move that a cousin would refuse says why, and can't be made" {
   expect tab.is_visible("That coat is as good as new.") and tab.is_disabled(patch)
 }
 
+test "the player isn't told to patch a coat that the cousin would refuse anyway" {
+  tab = open_tab("/")
+  for step in ["Album", "The Parks", "For Theo", "blue", "6 huge"] { tab.click(step) }
+  go(tab, buy)
+  for step in ["For Joon", "yellow", "7 snug"] { tab.click(step) }
+  go(tab, buy)
+
+  // Theo won't give up his blue coat this year, and by the next he's too big for this one.
+  for step in ["Attic", "yellow 6, holes", "For Theo"] { tab.click(step) }
+  expect tab.texts(css(".refusal")) == ["Theo won’t take a coat with holes."]
+}
+
 test "a cold winter is foretold, ends the story, and can be taken back" {
   tab = open_tab("/")
   tab.click("Patch")
