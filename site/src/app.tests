@@ -74,6 +74,13 @@ test "a move that a cousin would refuse says why, and can't be made" {
   expect tab.is_visible("That coat is as good as new.") and tab.is_disabled(patch)
 }
 
+test "the player is told to patch a coat that the cousin would then take" {
+  tab = open_tab("/")
+  buy_for_ada(tab)
+  for step in ["Attic", "green 11, holes", "For Ada"] { tab.click(step) }
+  expect tab.texts(css(".refusal")) == ["Ada won’t take a coat with holes. Patch it first."]
+}
+
 test "the player isn't told to patch a coat that the cousin would refuse anyway" {
   tab = open_tab("/")
   for step in ["Album", "The Parks", "For Theo", "blue", "6 huge"] { tab.click(step) }

@@ -89,9 +89,21 @@ fn refusal_text(family: Family, game: Game, move: Move, refusal: Refusal) -> Tex
   match (refusal, move) {
     (:objects(why), :buy(rank, color, size)) =>
       objection_text(family, rank, new_coat(color, size), why)
-    (:objects(why), :bring_down(id, rank)) =>
-      objection_text(family, rank, game.wardrobe.coats[id], why)
+    (:objects(why), :bring_down(id, rank)) => {
+      reason = objection_text(family, rank, game.wardrobe.coats[id], why)
+      if why == :has_holes and would_patch_help(family, game, id, rank) {
+        "{reason} Patch it first."
+      } else {
+        reason
+      }
+    }
     (:needs_no_patch, _) => "That coat is as good as new."
     else => "That can’t be done this year."
   }
+}
+
+// A patch takes a year, in which the cousins grow and the story may end.
+fn would_patch_help(family: Family, game: Game, id: CoatId, rank: Rank) -> Bool {
+  (_, next_year) = game.outcome_of(family, :patch(id)) else return false
+  next_year.outcome_of(family, :bring_down(id, rank)) is not none
 }

@@ -75,7 +75,7 @@ pub fn objection_text(family: Family, rank: Rank, coat: Coat, objection: Objecti
   match objection {
     :too_small => "The {coat_name(coat)} is too small for {name}."
     :too_big => "The {coat_name(coat)} is more than {max_room} sizes too big for {name}."
-    :has_holes => "{name} won’t take a coat with holes. Patch it first."
+    :has_holes => "{name} won’t take a coat with holes."
     :hates_color => "{name} never wears {coat.color.name}."
     :keeps_favorite => "{name} won’t give up a warm {family.cousins[rank].loves.name} coat."
   }
