@@ -47,6 +47,17 @@ pub fn Child.objection(self, offered: Coat, worn: Coat) -> Objection? {
   claim (result is none)
     == (fits and offered.winters > 0 and not @hates.has(offered.color) and not has_warm_favorite)
 
+  // The reason that's given is a true one.
+  claim if result is some(reason) {
+    match reason {
+      :too_small => offered.size < @size
+      :too_big => offered.size > @size + 2
+      :has_holes => offered.winters == 0
+      :hates_color => @hates.has(offered.color)
+      :keeps_favorite => has_warm_favorite
+    }
+  }
+
   if offered.size < @size { return :too_small }
   if offered.size > @size + max_room { return :too_big }
   if offered.winters == 0 { return :has_holes }

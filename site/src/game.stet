@@ -68,11 +68,12 @@ pub fn Game.play(edit self, family: Family, move: Move) -> Year {
   claim if succeeds { @wardrobe.coats.size == old @wardrobe.coats.size + bought }
 
   // The story stops exactly when someone is cold, and is won exactly when nobody is and the
-  // youngest is in red.
+  // youngest is in red. That rank is written out, so that a slip in `youngest` can't change the
+  // rule.
   claim if succeeds {
     all_warm = every rank: Rank { keeps_warm(family, old @turn, result.dressed, rank) }
     (@ending == :someone_cold) == not all_warm
-      and (@ending == :won) == (all_warm and result.dressed.coat_of(youngest).color == :red)
+      and (@ending == :won) == (all_warm and result.dressed.coat_of(4).color == :red)
   }
 
   // A story that's neither lost nor won runs out exactly in the last year of the growth charts, and

@@ -35,7 +35,10 @@ pub fn Progress.set_moves(
   }
 
   claim @open_year == old @open_year
-  claim every year: Int { year == first_year or @record_of(year) == (old self).record_of(year) }
+  claim every year: Int {
+    year == first_year or @record_of(year) == (old self).record_of(year)
+  }
+
   claim if (old self).record_of(first_year).best is some(before) {
     @record_of(first_year).best is some(now) and now <= before
   }
