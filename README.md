@@ -17,6 +17,20 @@ the rules and the keys.
 It's HTML and SVG, written in Stet. Stet's pages are experimental, and this one has only been tried
 in Chromium.
 
+## Questions for the owner
+
+- **Should the page say when a story can no longer be won?** Today only a hint does. In the Riveras,
+  nine of the ten first moves that keep everyone warm lose the story, under a green outlook such as
+  "Everyone is warm, and will be next year too." Every chapter but the first has such moves. A
+  warning would save the wasted years, but would give away much of the puzzle.
+- **Should going back be reversible?** Undo, Start over and a year in the diary drop the later moves
+  for good, without asking, and holding `U` drops them all. The stars are kept, but the moves that
+  earned them aren't. The alternative is a Redo.
+- **Should a win with hints earn three stars?** It does, so following them fills the album.
+- **Should a damaged save be mentioned?** If any of it can't be read, the whole album starts empty
+  without a word. The old text stays in the browser, under "hand-me-down-coats.unread". The
+  alternative is a notice, or a save for each chapter so that the others survive.
+
 ## Where the brief was silent
 
 - The player chooses who gets a coat that's bought or brought down. Only a replaced coat is "loose".
@@ -28,6 +42,8 @@ in Chromium.
   and doesn't wear in the attic. There's no passing, though a patch is free.
 - One cold winter loses a story, and so does reaching the end of the growth charts. Par is the
   fewest purchases that can win. It earns three stars, one more earns two, and any other win one.
+- All of a browser's tabs show the same story. If one hasn't yet heard of another's change, moving
+  or going back in it only brings it up to date.
 
 ## What's proved
 
@@ -60,8 +76,9 @@ These hold for any family and any coats, and not only the eight in the album.
 
 - A story is its saved moves, played in order from the family's own coats, up to the first that's
   refused. A forecast is the chosen move, played in the same way.
-- Updating a chapter's record never makes its best score worse. A score at par earns three stars,
-  one more earns two, and any higher one earns one.
+- Saving moves changes only their chapter, and never makes its best score worse. It's done exactly
+  when the save is still the one that the player was looking at.
+- A score at par earns three stars, one more earns two, and any higher one earns one.
 
 **Hints.** "Any way to win" means any list of moves that `Game.play` accepts and that ends in a win.
 
@@ -83,7 +100,9 @@ These hold for any family and any coats, and not only the eight in the album.
 
 **Where the proofs stop.** They're about calls that return, so they don't rule out a panic, such as
 from a growth chart that's shorter than the eldest's, or say how long a hint takes. They say nothing
-about the figures in `chapters`, the views, or how `play` joins the parts together.
+about the figures in `chapters`, the views, or how `play` joins the parts together. That includes
+which move the player's choices make, and which moves and score are handed over to be saved. A
+browser has no lock on its storage, so if two tabs save within milliseconds, one save may be lost.
 
 ## What's only tested
 
@@ -93,8 +112,9 @@ about the figures in `chapters`, the views, or how `play` joins the parts togeth
   those.
 - That the chapters' growth charts cover their stories, and that each has one red coat.
 - That the page shows the scene of the game as it stands, or a frame of its latest year; that a hint
-  is never left over from another position; and that a win has been recorded by the time it shows.
-  These are the four `tested claim`s in `play`, which page tests check after each event.
+  is never left over from another position; and that a win that's played is recorded by the time it
+  shows. These are the four `tested claim`s in `play`, which page tests check after each event.
+- That the page says "Patch it first" exactly when the cousin would take that coat a year later.
 - That the portrait and the cards draw what the scene says. One whole story of the Parks is read
   back frame by frame.
 - All else that the page shows and saves: the sentences, the arrows, the growth charts, undo and
