@@ -1,5 +1,5 @@
 import test_tabs { BrowserTab, becomes_true, css, open_tab }
-import ./steps { bring_down, buy, buy_for_ada, go, patch, win_at_par, worn }
+import ./steps { album_stars, bring_down, buy, buy_for_ada, go, patch, win_at_par, worn }
 
 with test_tabs
 
@@ -13,13 +13,6 @@ fn win_with_two(tab: BrowserTab) {
   go(tab, patch)
   tab.click("For Ada")
   go(tab, buy)
-}
-
-fn album_stars(tab: BrowserTab) -> List<Text> {
-  tab.click("Album")
-  total = tab.texts(css(".album .total"))
-  tab.click("Close")
-  total
 }
 
 test "the album keeps the best win, through an undo and a costlier one" {

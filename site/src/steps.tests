@@ -29,3 +29,21 @@ pub fn win_at_par(tab: BrowserTab) {
   tab.click("For Ada")
   go(tab, bring_down)
 }
+
+// Give Bert the attic's yellow 10, which wins if Ada has a brown 9 and Bert's red 7 is patched.
+pub fn bring_down_for_bert(tab: BrowserTab) {
+  for step in ["Attic", "yellow 10, 6 winters", "For Bert"] { tab.click(step) }
+  go(tab, bring_down)
+}
+
+pub fn open_chapter(tab: BrowserTab, title: Str) {
+  tab.click("Album")
+  tab.click(title)
+}
+
+pub fn album_stars(tab: BrowserTab) -> List<Text> {
+  tab.click("Album")
+  total = tab.texts(css(".album .total"))
+  tab.click("Close")
+  total
+}
