@@ -27,9 +27,25 @@ in Chromium.
   for good, without asking, and holding `U` drops them all. The stars are kept, but the moves that
   earned them aren't. The alternative is a Redo.
 - **Should a win with hints earn three stars?** It does, so following them fills the album.
-- **Should a damaged save be mentioned?** If any of it can't be read, the whole album starts empty
-  without a word. The old text stays in the browser, under "hand-me-down-coats.unread". The
-  alternative is a notice, or a save for each chapter so that the others survive.
+
+## Years and stars
+
+**A damaged save.** Damage to one chapter's save never costs another chapter's years or stars, when
+the save can be taken apart into chapters.
+
+- A chapter with anything unreadable in it starts afresh, with no stars, and a notice names each
+  such family. If the save can't be taken apart at all, the album starts empty, and the notice says
+  so. Nothing is repaired.
+- The notice stays until it's dismissed. The next move, or opening another chapter, saves what was
+  kept and sets the damaged text aside under "hand-me-down-coats.unread". Later visits have no
+  notice.
+- Stories go by their family's first year. If that can't be read, the notice says that there's no
+  telling whose story it was. If two stories have the same year, that family starts afresh, since
+  choosing one would be a guess. If all that's unreadable is which chapter was open, the first one
+  opens, with no notice.
+- A field that the page doesn't know is skipped, since a later version may have written it. It's
+  only damage if the list of chapters or of moves is missing too, as when its name is misspelled.
+- A move that can be read but that the rules refuse isn't damage. The story stops before it.
 
 ## Where the brief was silent
 
@@ -133,4 +149,5 @@ drawn. `play` holds the page's state, which is mostly a list of moves that `stor
 The page uses Stet's look, icons, dialog, tabs and shortcuts. It leaves out extra/undo, since the
 saved list of moves is already the history, and has to outlast a reload. It leaves out
 extra/data_table, since the growth charts are drawings and nothing is sorted or filtered, and toasts
-and tooltips, since every message has a fixed place that a touch screen can see too.
+and tooltips, since every message has a fixed place that a touch screen can see too. The notice of a
+damaged save is the look's alert, since a toast that stays would cover the move's button on a phone.

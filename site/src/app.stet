@@ -9,6 +9,7 @@ import ./ending { StoryEnd }
 import ./game { Ending }
 import ./help { Help }
 import ./hint { Hint }
+import ./notice { Notice }
 import ./planner { Planner, Telling }
 import ./play
 import ./portrait { Portrait }
@@ -25,6 +26,7 @@ view Page() {
     on.keydown={if @keyboard.press(event, commands_for(play.family)) is some(it) { run(it) }}
   >
     <TopBar/>
+    if play.loss is some(loss) { <Notice loss={loss}/> }
     <main>
       <div class="stage">
         <div class="picture"><Picture key={play.chapter.title}/></div>

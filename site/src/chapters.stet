@@ -229,6 +229,8 @@ fn cousin(name: Str, sizes: List<Size>, loves: Color, hates: List<Color>, coat: 
 
 fn coat(color: Color, size: Int, winters: Winters) -> Coat { Coat { color, size, winters } }
 
+pub fn Chapter.title_in_sentence(self) -> Text { @title.replace("The ", "the ") }
+
 // A win at par earns three stars, and each extra purchase costs one, down to the last.
 pub fn Chapter.stars_for(self, purchases: Int) -> Int {
   claim result == if purchases <= @par { 3 } else if purchases == @par + 1 { 2 } else { 1 }

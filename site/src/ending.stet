@@ -40,7 +40,7 @@ view Victory() {
   if play.next_chapter is some(next) {
     <p class="muted">"When it’s outgrown, Grandmother will let the seams out again."</p>
     <button class="primary" autofocus on.click={play.open(next)}>
-      "Pass it on to {next.title.replace("The ", "the ")}"
+      "Pass it on to {next.title_in_sentence()}"
     </button>
   } else {
     <p>"That’s the last page of the album, and the coat is still going."</p>

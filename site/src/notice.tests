@@ -1,6 +1,6 @@
 // What the page keeps of a damaged save, and what it says about the rest.
 import json
-import test_tabs { BrowserTab, css, open_blank_tab }
+import test_tabs { BrowserTab, becomes_true, css, open_blank_tab, open_tab, wait }
 import ./chapters { chapters }
 import ./game { Game }
 import ./solver { cheapest_win }
@@ -20,7 +20,7 @@ fn open_with(save: Str) -> BrowserTab {
   tab
 }
 
-fn notices(tab: BrowserTab) -> List<Text> { tab.texts(css(".toast")) }
+fn notices(tab: BrowserTab) -> List<Text> { tab.texts(css(".notice p")) }
 
 test "a wrong word in the Okafors' story leaves the Hartleys their years and stars" {
   tab = open_with(mauve)
@@ -48,6 +48,72 @@ test "a save that's nonsense opens an empty album, and says so" {
   expect notices(tab) == [album_lost]
 }
 
+test "a first visit brings no notice" { expect notices(open_tab("/")).is_empty() }
+
+test "the notice stays until it's dismissed, and the next move doesn't bring it back" {
+  tab = open_with(mauve)
+  wait(1h)
+  expect notices(tab) == [okafors_lost]
+  tab.click("Dismiss")
+  bring_down_for_bert(tab)
+  expect tab.is_visible("Pip has the red coat!") and notices(tab).is_empty()
+  expect tab.stored(:local, "{key}.unread") == mauve
+}
+
+test "the notice names each family once, and mentions a story that's nobody's" {
+  tab = open_with(`{"records":[[2014,7],[1958,7],[1958,7],[1951,{"best":1}],[1965],["1973",{}]]}`)
+  expect album_stars(tab) == ["3 of 24 stars"]
+  expect notices(tab) == [
+    "The saved stories of the Okafors, the Rossis and the Riveras couldn’t be read, so they start afresh. "
+      + "A saved story couldn’t be read, and there’s no telling whose it was.",
+  ]
+}
+
+test "damage that comes while the page is open costs no more, whether or not it's heard of" {
+  tab = open_tab("/")
+  tab.store(:local, key, mauve, is_heard: each(true, false))
+  open_chapter(tab, "The Rossis")
+  expect becomes_true(1s, () => notices(tab) == [okafors_lost])
+  tab.reload()
+  open_chapter(tab, "The Hartleys")
+  expect tab.is_visible("Autumn 1953") and album_stars(tab) == ["3 of 24 stars"]
+  expect notices(tab).is_empty() and tab.stored(:local, "{key}.unread") == mauve
+}
+
+test "a tab follows the save from one damaged text to another, and to none" {
+  tab = open_with("nonsense")
+  tab.store(:local, key, mauve)
+  expect becomes_true(1s, () => tab.is_visible("Autumn 1953") and notices(tab) == [okafors_lost])
+  tab.store(:local, key, none)
+  expect becomes_true(1s, () => tab.is_visible("Autumn 1951"))
+}
+
+test "a tab that's behind a damaged save leaves it as it is, and catches up" {
+  tab = open_with(mauve)
+  shorter = mauve.replace(`,{"patch":0}`, "")
+  tab.store(:local, key, shorter, is_heard: false)
+  tab.click("Start over")
+  expect tab.is_visible("Autumn 1952") and tab.stored(:local, key) == shorter
+}
+
+test "two tabs that open a damaged save go on with the same story" {
+  (first, second) = (open_with(mauve), open_tab("/"))
+  expect notices(second) == [okafors_lost]
+  first.click("Undo")
+  expect becomes_true(1s, () => second.is_visible("Autumn 1952"))
+  second.click("Undo")
+  expect becomes_true(1s, () => first.is_visible("Autumn 1951"))
+  expect album_stars(first) == ["3 of 24 stars"]
+}
+
+test "what's left of a damaged save can be played when the browser won't save" {
+  tab = open_with(mauve)
+  tab.set_storage_full(true)
+  tab.click("Undo")
+  tab.click("Undo")
+  expect tab.is_visible("Autumn 1951") and album_stars(tab) == ["3 of 24 stars"]
+}
+
 // What a save has for one chapter. In each pattern, MOVES stands for two years of good moves.
 table Fate    | pattern: Str {
   absent      | ""
@@ -56,6 +122,7 @@ table Fate    | pattern: Str {
   bad_cousin  | `{"moves":[{"bring_down":[5,9]},MOVES],"best":PAR}`
   bad_score   | `{"moves":[MOVES],"best":-1}`
   two_scores  | `{"moves":[MOVES],"best":PAR,"best":9}`
+  bad_name    | `{"movse":[MOVES],"best":PAR}`
   not_a_story | `null`
 }
 

@@ -7,11 +7,29 @@ import ./draft { Draft, Kind }
 import ./frames { Frame, frames_of }
 import ./game { Move }
 import ./progress { Progress }
+import ./salvage { Salvage, read_whole }
 import ./scene { Scene }
 import ./story { Entry, Story }
 import ./wardrobe { CoatId, Rank }
 
-live saved = storage.slot("hand-me-down-coats", Progress {}, on.outside_change: clear_desk())
+const save_key = "hand-me-down-coats"
+
+// While the save is damaged, what's left of it is the slot's default. So the next change is made to
+// that, and the slot sets the damaged text aside.
+var salvage = read_salvage()
+
+live saved = storage.slot(
+  save_key,
+  @salvage?.progress else Progress {},
+  from_text: read_whole,
+  on.outside_change: clear_desk(),
+)
+
+// The slot can't tell one damaged text from another.
+live other_tabs = storage.watch(save_key, on.outside_change: check_for_damage())
+
+// What the latest damage has cost, until the player dismisses it.
+pub var loss = @salvage?.loss
 
 pub var draft = Draft {}
 pub var hint: Advice? = none
@@ -116,16 +134,34 @@ fn set_moves(moves: List<Move>) -> Bool {
   first_year = @family.first_year
   outcome = Story.replay(@family, moves).game
   won_with: Size? = if outcome.ending == :won { outcome.purchases } else { none }
-  is_set = @saved.change(it => it.set_moves(seen, first_year, moves, won_with))
+  is_set = save(it => it.set_moves(seen, first_year, moves, won_with))
   clear_desk()
   is_set
 }
 
 pub fn open(chapter: Chapter) {
   first_year = chapter.family.first_year
-  @saved.change(it => it.open_year = first_year)
+  save(it => it.open_year = first_year)
   clear_desk()
 }
+
+// The save may have been damaged, or damaged further, since this tab last heard of it.
+fn save<R: Owned>(make_change: pure fn(edit Progress) -> R) -> R {
+  check_for_damage()
+  @saved.change(make_change)
+}
+
+fn check_for_damage() {
+  found = read_salvage()
+  if found == @salvage { return }
+  if found is some(it) { @loss = it.loss }
+  @salvage = found
+  clear_desk()
+}
+
+pub fn dismiss_loss() { @loss = none }
+
+fn read_salvage() -> Salvage? { Salvage.of(try Storage.get(:local, save_key)) }
 
 // Drops whatever belonged to the position that was showing before.
 fn clear_desk() {

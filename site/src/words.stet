@@ -99,7 +99,10 @@ pub fn outlook(family: Family, entry: Entry) -> Text {
 
 // Joins names as in "Ada, Bert and Cora".
 pub fn names(family: Family, ranks: [Rank]) -> Text {
-  all = ranks.map(rank => family.name_of(rank))
+  listed(ranks.map(rank => family.name_of(rank)))
+}
+
+pub fn listed(all: [Text]) -> Text {
   if all.size <= 1 { return all.join("") }
   "{all[..all.size - 1].join(", ")} and {all[all.size - 1]}"
 }
