@@ -5,9 +5,9 @@ the old one goes through the wash to a cousin, whose coat goes to another. Keep 
 get Grandmother's red coat onto the youngest with as few purchases as you can.
 
 Each year, choose **Buy**, **Patch** or **Attic**, and pick a cousin or a coat. Arrows on the
-portrait show the whole chain before you let winter come. **Undo** is free, **Hint** asks
-Grandmother, and the **Album** has eight families, whose progress is kept in your browser. `?` shows
-the rules and the keys.
+portrait show the whole chain before you let winter come. **Undo** and **Redo** are free, **Hint**
+asks Grandmother, and the **Album** has eight families, whose progress is kept in your browser. `?`
+shows the rules and the keys.
 
     stet run --watch    # serves it at http://127.0.0.1:8080, with Node 22.15 or later
     stet test           # runs the tests, a few of which need Chromium
@@ -17,18 +17,27 @@ the rules and the keys.
 It's HTML and SVG, written in Stet. Stet's pages are experimental, and this one has only been tried
 in Chromium.
 
-## Questions for the owner
-
-- **Should the page say when a story can no longer be won?** Today only a hint does. In the Riveras,
-  nine of the ten first moves that keep everyone warm lose the story, under a green outlook such as
-  "Everyone is warm, and will be next year too." Every chapter but the first has such moves. A
-  warning would save the wasted years, but would give away much of the puzzle.
-- **Should going back be reversible?** Undo, Start over and a year in the diary drop the later moves
-  for good, without asking, and holding `U` drops them all. The stars are kept, but the moves that
-  earned them aren't. The alternative is a Redo.
-- **Should a win with hints earn three stars?** It does, so following them fills the album.
-
 ## Years and stars
+
+**Going back.** Going back and then redoing as many years gives exactly the same story, and neither
+ever costs a star.
+
+- Every way of going back keeps the years that it takes back, ahead of any that were kept already.
+  The diary lists only the years that stand.
+- Redo, or `R`, plays the earliest kept year at once, without acting it out. It's disabled when none
+  is kept.
+- Making by hand the very move that Redo would make keeps the later years, and any other move drops
+  them all. Choosing a move without playing it, or asking for a hint, drops nothing.
+- Each chapter's kept years are saved with it, so they outlast a reload, and all tabs agree on them.
+
+**A lost story.** The year that a lost story offers can be won, and no later year of that story can.
+
+- After a cold winter, or when the years run out, the button reads "Try 1958 again" and goes there.
+  That's the year that Grandmother would name: the latest that could be won, at any price. It
+  suggests no move, and Undo still takes back one year.
+- While a story is under way, only a hint says that it's lost, since that gives the puzzle away.
+
+**Hints cost no stars.** Stars count only the coats bought.
 
 **A damaged save.** Damage to one chapter's save never costs another chapter's years or stars, when
 the save can be taken apart into chapters.
@@ -58,8 +67,8 @@ the save can be taken apart into chapters.
   and doesn't wear in the attic. There's no passing, though a patch is free.
 - One cold winter loses a story, and so does reaching the end of the growth charts. Par is the
   fewest purchases that can win. It earns three stars, one more earns two, and any other win one.
-- All of a browser's tabs show the same story. If one hasn't yet heard of another's change, moving
-  or going back in it only brings it up to date.
+- All of a browser's tabs show the same story. If one hasn't yet heard of another's change, moving,
+  going back or redoing in it only brings it up to date.
 
 ## What's proved
 
