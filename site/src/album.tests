@@ -149,6 +149,23 @@ test "a tab that's behind leaves the save as it is, and catches up" {
   expect tab.screen() == open_tab("/").screen()
 }
 
+test "in a tab that's behind, Redo leaves the save as it is, and catches up" {
+  tab = open_tab("/")
+  tab.store(:local, "hand-me-down-coats", two_years)
+  tab.click("Start over")
+
+  // The other tab has redone a year, or has kept different years, or none.
+  saved = each(
+    `{"records":[[1951,{"moves":[{"buy":[0,"brown",9]}],"kept":[{"patch":0}]}]]}`,
+    `{"records":[[1951,{"moves":[],"kept":[{"buy":[0,"brown",10]}]}]]}`,
+    `{"records":[[1951,{"moves":[]}]]}`,
+  )
+  tab.store(:local, "hand-me-down-coats", saved, is_heard: false)
+  tab.click("Redo")
+  expect tab.stored(:local, "hand-me-down-coats") == saved
+  expect tab.screen() == open_tab("/").screen()
+}
+
 test "the album gives each chapter's length and par" {
   tab = open_tab("/")
   tab.click("Album")

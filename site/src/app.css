@@ -38,7 +38,7 @@ main {
   .years { order: 2; }
 }
 
-@media (max-width: 760px) {
+@media (max-width: 840px) {
   h1 { font-size: 1.15rem; }
   .tools button { padding-inline: 9px; }
   .word { display: none; }

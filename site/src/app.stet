@@ -58,6 +58,7 @@ fn run(shortcut: Shortcut) {
     :make_move => if play.showing is none { play.make_move() } else { play.skip_ahead() }
     :hint => play.ask_grandmother()
     :undo => play.undo()
+    :redo => play.redo()
     :help => @is_help_open = true
   }
 }
@@ -101,6 +102,7 @@ view TopBar() {
         on.click={play.ask_grandmother()}
       />
       <Tool label="Undo" icon={icons.undo_2} disabled={@is_unplayed} on.click={play.undo()}/>
+      <Tool label="Redo" icon={icons.redo_2} disabled={not play.can_redo} on.click={play.redo()}/>
       <Tool
         label="Start over"
         icon={icons.rotate_ccw}

@@ -160,6 +160,18 @@ test "the longest story fits a small phone, and a short window keeps the button 
   expect button.y + button.height <= 600.0
 }
 
+test "the top bar's six buttons fit beside the title, on a phone and a tablet" {
+  set_time_limit(120s)
+  tab = open_tab("/")
+  for width in [320, 360, 390, 768, 841] {
+    tab.resize(width, 700)
+    (title, tools) = (tab.bounding_box(css("h1")), tab.bounding_box(css(".tools")))
+    expect title.x + title.width <= tools.x and tools.x + tools.width <= F64(width)
+    expect tab.bounding_box(css(".page > header")).height == 52.0
+    expect tab.bounding_box("Redo").width >= 32.0 and not tab.overflows_horizontally(css("html"))
+  }
+}
+
 test "random play never breaks the page" {
   set_time_limit(120s)
   tab = open_tab("/")

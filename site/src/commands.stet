@@ -4,7 +4,7 @@ import ./draft { Kind }
 import ./family { Family }
 import ./wardrobe { Rank }
 
-pub type Shortcut = cousin(Rank) | kind(Kind) | make_move | hint | undo | help
+pub type Shortcut = cousin(Rank) | kind(Kind) | make_move | hint | undo | redo | help
 
 pub fn commands_for(family: Family) -> List<Command<Shortcut>> {
   var commands = List<Command<Shortcut>>()
@@ -23,6 +23,7 @@ pub fn commands_for(family: Family) -> List<Command<Shortcut>> {
     Command { id: Shortcut.make_move, label: "Let winter come, or skip ahead", keys: "w" },
     Command { id: Shortcut.hint, label: "Hint", keys: "h" },
     Command { id: Shortcut.undo, label: "Undo", keys: "u" },
+    Command { id: Shortcut.redo, label: "Redo", keys: "r" },
     Command { id: Shortcut.help, label: "How to play", keys: "?" },
   ]
 }

@@ -17,7 +17,8 @@ pub view Help(on.close) {
     <div class="topics">
       <Topic title="One move a year">
         "Buy a cousin a coat, patch any coat, or give a cousin one from the attic. Then winter "
-        "comes, and the children grow. You see how a year would go before you play it, and can always undo."
+        "comes, and the children grow. You see how a year would go before you play it, and can always undo. "
+        "Redo brings back the years that you took back, until you play a different move."
       </Topic>
       <Topic title="Hand-me-downs">
         "A replaced coat shrinks one size in the wash, and goes to the closest fit among the cousins "

@@ -39,7 +39,7 @@ test "a wrong word in the Okafors' story leaves the Hartleys their years and sta
 test "a sound save opens with all of its stars, and no notice" {
   tab = open_with(mauve.replace("mauve", "blue"))
   expect tab.is_visible("Autumn 1953") and album_stars(tab) == ["5 of 24 stars"]
-  expect notices(tab).is_empty()
+  expect notices(tab).is_empty() and tab.is_disabled("Redo")
 }
 
 test "a save that's nonsense opens an empty album, and says so" {
@@ -120,6 +120,7 @@ table Fate    | pattern: Str {
   sound       | `{"moves":[MOVES],"best":PAR}`
   bad_color   | `{"moves":[MOVES,{"buy":[0,"mauve",9]}],"best":PAR}`
   bad_cousin  | `{"moves":[{"bring_down":[5,9]},MOVES],"best":PAR}`
+  bad_redo    | `{"moves":[MOVES],"kept":[{"darn":0}],"best":PAR}`
   bad_score   | `{"moves":[MOVES],"best":-1}`
   two_scores  | `{"moves":[MOVES],"best":PAR,"best":9}`
   bad_name    | `{"movse":[MOVES],"best":PAR}`

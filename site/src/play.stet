@@ -5,7 +5,7 @@ import ./chapters { Chapter, chapters }
 import ./coats { Color }
 import ./draft { Draft, Kind }
 import ./frames { Frame, frames_of }
-import ./game { Move }
+import ./history { History }
 import ./progress { Progress }
 import ./salvage { Salvage, read_whole }
 import ./scene { Scene }
@@ -44,8 +44,15 @@ live position = chapters.find_where(it => it.family.first_year == @progress.open
 pub live chapter = chapters[@position]
 pub live next_chapter = chapters.get(@position + 1)
 pub live family = @chapter.family
-pub live story = Story.replay(@family, @progress.record_of(@family.first_year).moves)
+live record = @progress.record_of(@family.first_year)
+pub live story = Story.replay(@family, @record.moves)
 pub live game = @story.game
+live history = History { moves: @story.moves(), kept: @record.kept }
+
+// A save that was edited by hand may have kept a move that the rules refuse.
+pub live can_redo =
+  @history.kept.first() is some(move) and @game.outcome_of(@family, move) is not none
+
 pub live forecast = @draft.forecast(@family, @game)
 pub live is_choosing = @game.ending is none and @showing is none
 pub live scene = @showing?.frame.scene else Scene.of(@game.turn, @game.wardrobe)
@@ -94,7 +101,7 @@ pub fn choose_coat(id: CoatId) {
 pub fn make_move() {
   :ready(ready) = @forecast else return
   entry = copy ready
-  if set_moves(@story.moves() + [entry.move]) { act_out(entry) }
+  if set_moves(@history.after(entry.move)) { act_out(entry) }
 }
 
 action act_out(entry: Entry) {
@@ -120,21 +127,25 @@ pub fn ask_grandmother() {
   if @hint is some(:suggest(entry, _)) { @draft = Draft.of(@family, @game.turn, entry.move) }
 }
 
-// Takes back every move from that turn on.
-pub fn go_back_to(turn: Int) { _ = set_moves(@story.moves()[..turn]) }
+// Takes back every move from that turn on, and keeps them for Redo.
+pub fn go_back_to(turn: Int) { _ = set_moves(@history.back_to(turn)) }
 
 pub fn undo() {
   if not @story.entries.is_empty() { go_back_to(@story.entries.size - 1) }
 }
 
+pub fn redo() {
+  if @can_redo { _ = set_moves(@history.after(@history.kept[0])) }
+}
+
 // Returns false if another tab has saved something that this one hadn't heard of. The page then
 // shows that instead.
-fn set_moves(moves: List<Move>) -> Bool {
+fn set_moves(next: History) -> Bool {
   seen = copy @progress
   first_year = @family.first_year
-  outcome = Story.replay(@family, moves).game
+  outcome = Story.replay(@family, next.moves).game
   won_with: Size? = if outcome.ending == :won { outcome.purchases } else { none }
-  is_set = save(it => it.set_moves(seen, first_year, moves, won_with))
+  is_set = save(it => it.set_moves(seen, first_year, next, won_with))
   clear_desk()
   is_set
 }

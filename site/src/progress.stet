@@ -1,9 +1,11 @@
 // What's kept in the browser between visits.
 import json { Json }
 import ./game { Move }
+import ./history { History }
 
-// `best` is the fewest purchases with which the chapter has been won.
-pub data Record { moves: List<Move> = [], best: Size? = none }
+// `moves` and `kept` are the chapter's History, and `best` is the fewest purchases with which it
+// has been won.
+pub data Record { moves: List<Move> = [], kept: List<Move> = [], best: Size? = none }
 
 // Chapters go by their first year, so that the album can be reordered without losing anything.
 pub data Progress { open_year: Int? = none, records: Map<Int, Record> = Map() }
@@ -15,13 +17,13 @@ pub fn Progress.record_of(self, first_year: Int) -> Record {
   @records.get(first_year) else Record {}
 }
 
-// Replaces a chapter's moves, unless the save is no longer the one that the player has `seen`.
-// `won_with` is the number of purchases, if these moves win.
+// Replaces a chapter's history, unless the save is no longer the one that the player has `seen`.
+// `won_with` is the number of purchases, if the moves that stand win.
 pub fn Progress.set_moves(
   edit self,
   seen: Progress,
   first_year: Int,
-  moves: List<Move>,
+  history: History,
   won_with: Size?,
 ) -> Bool {
   // What another tab has saved is never replaced unseen.
@@ -29,7 +31,8 @@ pub fn Progress.set_moves(
   claim if not result { identical(self, old self) }
 
   // The moves go to that chapter, along with any win, and all else stays as it was.
-  claim if result { @record_of(first_year).moves == moves }
+  claim if result { @record_of(first_year).moves == history.moves }
+  claim if result { @record_of(first_year).kept == history.kept }
   claim if result and won_with is some(purchases) {
     @record_of(first_year).best is some(best) and best <= purchases
   }
@@ -44,17 +47,18 @@ pub fn Progress.set_moves(
   }
 
   if self != seen { return false }
-  @records.get_or_insert(first_year, Record {}).update(moves, won_with)
+  @records.get_or_insert(first_year, Record {}).update(history, won_with)
   true
 }
 
-fn Record.update(edit self, moves: List<Move>, won_with: Size?) {
+fn Record.update(edit self, history: History, won_with: Size?) {
   // A best score is never lost or made worse, by an undo or by a costlier win.
   claim if old @best is some(before) { @best is some(now) and now <= before }
   claim if won_with is some(purchases) { @best is some(now) and now <= purchases }
   claim @best == old @best or @best == won_with
-  claim @moves == moves
+  claim @moves == history.moves and @kept == history.kept
 
-  @moves = moves
+  @moves = history.moves
+  @kept = history.kept
   if won_with is some(purchases) { @best = min(purchases, @best else purchases) }
 }

@@ -36,6 +36,12 @@ pub fn bring_down_for_bert(tab: BrowserTab) {
   go(tab, bring_down)
 }
 
+pub fn patch_for_bert(tab: BrowserTab, winters: Int) {
+  tab.click("Patch")
+  tab.click("Bert, {winters} winters")
+  go(tab, patch)
+}
+
 pub fn open_chapter(tab: BrowserTab, title: Str) {
   tab.click("Album")
   tab.click(title)

@@ -1,0 +1,128 @@
+import test_tabs { BrowserTab, becomes_true, css, open_tab }
+import ./steps {
+  album_stars, bring_down_for_bert, buy, buy_for_ada, go, open_chapter, patch_for_bert, worn,
+}
+
+type Step = play(coat: Bool) | redo | back(years: u8)
+
+// The model is one line of moves, with a count of how many of them stand.
+test "a history follows a plain model" (steps: List<Step>) {
+  var history = History {}, line = List<Move>(), standing = 0
+  for step in steps {
+    match step {
+      :play(coat) => {
+        move = Move.patch(if coat { 1 } else { 0 })
+        history = history.after(move)
+        if line.get(standing) != move { line = line[..standing] + [move] }
+        standing += 1
+      }
+      :redo => if history.kept.first() is some(move) {
+        history = history.after(move)
+        standing += 1
+      }
+      :back(years) => {
+        standing -= Int(years) % (standing + 1)
+        history = history.back_to(standing)
+      }
+    }
+
+    expect history.moves == line[..standing] and history.kept == line[standing..]
+  }
+}
+
+fn hartleys_won() -> BrowserTab {
+  tab = open_tab("/")
+  buy_for_ada(tab)
+  patch_for_bert(tab, 5)
+  bring_down_for_bert(tab)
+  tab
+}
+
+test "each chapter keeps its own years to redo, through a reload" with test_tabs {
+  tab = hartleys_won()
+  tab.click("Go back to 1951")
+  expect tab.count(css(".diary li")) == 0 and album_stars(tab) == ["3 of 24 stars"]
+  open_chapter(tab, "The Okafors")
+  expect tab.is_disabled("Redo")
+  tab.reload()
+  open_chapter(tab, "The Hartleys")
+  for heading in ["Autumn 1952", "Autumn 1953", "Pip has the red coat!"] {
+    tab.click("Redo")
+    expect tab.is_visible(heading) and not tab.is_visible("Skip ahead")
+  }
+
+  expect tab.is_visible("Bought 1 · par 1") and tab.is_disabled("Redo")
+}
+
+test "making the kept move by hand keeps the later years" with test_tabs {
+  tab = hartleys_won()
+  tab.click("Undo")
+  tab.click("Start over")
+  buy_for_ada(tab)
+  for _ in 0..2 { tab.press("r") }
+  expect tab.is_visible("Pip has the red coat!")
+}
+
+test "any other move drops the kept years" with test_tabs {
+  tab = hartleys_won()
+  tab.click("Start over")
+  for step in ["For Ada", "10 huge"] { tab.click(step) }
+  go(tab, buy)
+  expect tab.is_disabled("Redo")
+  tab.click("Undo")
+  tab.click("Redo")
+  expect tab.is_visible("Autumn 1952") and worn(tab)[0] == "brown 10" and tab.is_disabled("Redo")
+}
+
+test "every way back from a win can be redone, to the same page and stars" with test_tabs {
+  (way, years) = each(("Undo", 1), ("Go back to 1952", 2), ("Start over", 3), ("Play it again", 3))
+  tab = hartleys_won()
+  before = tab.screen()
+  tab.click(way)
+  for _ in 0..years { tab.click("Redo") }
+  expect tab.screen() == before and tab.is_disabled("Redo")
+  expect album_stars(tab) == ["3 of 24 stars"]
+}
+
+test "choosing a move or asking for a hint drops nothing, and Redo clears both" with test_tabs {
+  tab = hartleys_won()
+  tab.click("Start over")
+  for key in "p3hr".chars { tab.press("{key}") }
+  expect worn(tab)[0] == "brown 9" and tab.count(css(".hint")) == 0 and tab.is_disabled(buy)
+  for _ in 0..3 { tab.press("r") }
+  expect tab.is_visible("Pip has the red coat!") and tab.count(css(".diary li")) == 3
+}
+
+test "Redo cuts short a year that's being acted out, and plays the next" with test_tabs {
+  tab = hartleys_won()
+  for step in ["Start over", "For Ada", "9 roomy", buy, "Redo"] { tab.click(step) }
+  expect tab.is_visible("Autumn 1953") and not tab.is_visible("Skip ahead")
+}
+
+test "one tab can redo what another took back" with test_tabs {
+  (first, second) = (hartleys_won(), open_tab("/"))
+  first.click("Start over")
+  expect becomes_true(1s, () => not second.is_disabled("Redo"))
+  second.click("Redo")
+  expect becomes_true(1s, () => first.is_visible("Autumn 1952"))
+  for _ in 0..2 { first.click("Redo") }
+  expect becomes_true(1s, () => second.is_visible("Pip has the red coat!"))
+  expect second.is_disabled("Redo")
+}
+
+test "a kept move that the rules refuse can't be redone" with test_tabs {
+  tab = open_tab("/")
+  tab.store(
+    :local,
+    "hand-me-down-coats",
+    `{"records":[[1951,{"moves":[],"kept":[{"buy":[0,"brown",9]},{"patch":99}]}]]}`,
+  )
+  for _ in 0..2 { tab.press("r") }
+  expect tab.is_visible("Autumn 1952") and tab.is_disabled("Redo")
+}
+
+test "How to play lists Redo's key" with test_tabs {
+  tab = open_tab("/")
+  for step in ["How to play", "Keys"] { tab.click(step) }
+  expect tab.texts(css(".shortcuts"))[0].contains("Redo R")
+}
