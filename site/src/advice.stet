@@ -39,7 +39,21 @@ pub fn advise(family: Family, story: Story) -> Advice? {
     return :suggest(entry, story.game.purchases + purchases_in(plan))
   }
 
-  :go_back(try story.entries.find_last_where(it => cheapest_win(family, it.before) is not none))
+  :go_back(try last_chance(family, story))
+}
+
+// The latest of the years that were played from which the story could be won, at any price.
+pub fn last_chance(family: Family, story: Story) -> Int? {
+  claim match result {
+    some(turn) => 0 <= turn < story.entries.size
+      and not is_lost(family, story.entries[turn].before)
+      and every later in turn + 1..story.entries.size {
+        is_lost(family, story.entries[later].before)
+      }
+    none => every entry in story.entries { is_lost(family, entry.before) }
+  }
+
+  story.entries.find_last_where(it => cheapest_win(family, it.before) is not none)
 }
 
 spec fn starts_a_win(family: Family, game: Game, first: Move, purchases: Int) -> Bool {

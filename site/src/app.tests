@@ -100,7 +100,7 @@ test "a cold winter is foretold, ends the story, and can be taken back" {
   expect tab.texts(css(".outlook.bad")) == ["Pip would be cold this winter."]
   go(tab, patch)
   expect tab.is_visible("Pip shivered all through 1951.")
-  tab.click("Take that year back")
+  tab.click("Try 1951 again")
   expect tab.is_visible("Autumn 1951") and tab.is_disabled("Undo")
   expect tab.texts(css(".wearing"))[2] == "green 7 3 winters left"
 }

@@ -1,4 +1,5 @@
 // The panel that takes the planner's place when a story is over.
+import ./advice { last_chance }
 import ./game { Ending, cold_cousins }
 import ./play
 import ./wardrobe { youngest }
@@ -49,9 +50,16 @@ view Victory() {
 }
 
 view Setback(title: Str, children: view()) {
+  live chance = last_chance(play.family, play.story)
+
   <h2>{title}</h2>
   <p>children()</p>
-  <button class="primary" autofocus on.click={play.undo()}>"Take that year back"</button>
+
+  turn = @chance else panic("every chapter can be won from its first year")
+
+  <button class="primary" autofocus on.click={play.go_back_to(turn)}>
+    "Try {play.family.first_year + turn} again"
+  </button>
 }
 
 pub view Stars(count: Int) {

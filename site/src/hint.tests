@@ -35,7 +35,8 @@ test "Grandmother says when par is out of reach, and when a year has to be taken
   go(tab, patch)
 
   tab.click("Hint")
-  tab.click("Try 1953 again")
+  expect tab.texts(css(".hint button")) == ["Try 1953 again"]
+  tab.click(css(".hint button"))
   expect tab.is_visible("Autumn 1953")
   tab.click("Hint")
   expect tab.texts(css(".hint"))[0].contains("The best you can do now is 2 coats bought.")

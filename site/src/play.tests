@@ -90,6 +90,7 @@ test "a story that keeps everyone warm can still run out of winters" {
     "Everyone kept warm, but 1961 was the last chance to get the red coat onto Zuri."
   )
   expect tab.texts(css(".purse.over")) == ["Bought 3 · par 1"]
+  expect tab.texts(css(".ending button")) == ["Try 1960 again"]
 }
 
 test "a hint goes away with the position that it was for" {

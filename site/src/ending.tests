@@ -1,0 +1,80 @@
+import json
+import test_tabs { BrowserTab, becomes_true, css, open_tab }
+import ./chapters { chapters }
+import ./progress { Progress, Record }
+import ./search { wander }
+import ./solver { cheapest_win }
+import ./steps {
+  album_stars, bring_down_for_bert, buy, buy_for_ada, go, open_chapter, patch, patch_for_bert,
+}
+import ./story { Story }
+
+with test_tabs
+
+fn offer(tab: BrowserTab) -> List<Text> { tab.texts(css(".ending button")) }
+
+// The first move loses the story, though nobody is cold until the second.
+fn chill_the_okafors(tab: BrowserTab) {
+  open_chapter(tab, "The Okafors")
+  for step in ["For Ify", "purple", "8 huge"] { tab.click(step) }
+  go(tab, buy)
+  expect tab.is_visible("Autumn 1959") and not tab.screen().contains("Try 1958 again")
+  expect tab.count(css(".ending, .hint")) == 0
+  for step in ["Patch", "Ngozi, 3 winters"] { tab.click(step) }
+  go(tab, patch)
+}
+
+test "a cold winter offers the year that lost the story, and Redo comes back from it" {
+  tab = open_tab("/")
+  chill_the_okafors(tab)
+  expect tab.is_visible("Ngozi, Obi and Zuri shivered all through 1959.")
+  expect offer(tab) == ["Try 1958 again"] and tab.is_focused("Try 1958 again")
+  tab.click("Try 1958 again")
+  expect tab.is_visible("Autumn 1958") and tab.is_disabled(buy)
+  expect tab.count(css(".chosen, .hint")) == 0
+  for _ in 0..2 { tab.click("Redo") }
+  expect tab.is_visible("Ngozi, Obi and Zuri shivered all through 1959.")
+}
+
+test "Undo still takes back one year of a lost story" {
+  tab = open_tab("/")
+  chill_the_okafors(tab)
+  tab.click("Undo")
+  expect tab.is_visible("Autumn 1959")
+}
+
+test "the year that's offered is the last one, if that could have been won" {
+  tab = open_tab("/")
+  buy_for_ada(tab)
+  for _ in 0..2 { patch_for_bert(tab, 5) }
+  expect tab.is_visible("Bert and Pip shivered all through 1953.")
+  tab.click("Try 1953 again")
+  bring_down_for_bert(tab)
+  expect tab.count(css(".ending .earned")) == 3 and album_stars(tab) == ["3 of 24 stars"]
+}
+
+// One tab is shown each story in turn, so an offer that's left over from the last one would show.
+test "in every chapter, a lost story offers the latest year that can be won, as Grandmother does" {
+  set_time_limit(240s)
+  family = chapters[each(0..8)].family
+  tab = open_tab("/")
+  var losses = 0
+  for seed in 0..4 {
+    moves = wander(family, seed)
+    story = Story.replay(family, moves)
+    if story.game.ending == :won { continue }
+    losses += 1
+    turn = story.entries.find_last_where(it => cheapest_win(family, it.before) is not none)
+    year = family.first_year + (turn else panic("the chapter can't be won"))
+
+    var progress = Progress { open_year: family.first_year }
+    progress.records[family.first_year] = Record { moves }
+    tab.store(:local, "hand-me-down-coats", json.encode(progress))
+    expect becomes_true(1s, () => offer(tab) == ["Try {year} again"])
+    tab.click("Hint")
+    expect tab.texts(css(".hint button")) == offer(tab)
+  }
+
+  // The Hartleys always win if everyone is kept warm.
+  expect losses > 0 or family.first_year == 1951
+}
