@@ -101,8 +101,14 @@ These hold for any family and any coats, and not only the eight in the album.
 
 - A story is its saved moves, played in order from the family's own coats, up to the first that's
   refused. A forecast is the chosen move, played in the same way.
-- Saving moves changes only their chapter, and never makes its best score worse. It's done exactly
-  when the save is still the one that the player was looking at.
+- Going back to a year keeps every move from there on, in order, ahead of those that were kept
+  already. Playing the earliest kept move keeps the rest, and any other move drops them. So going
+  back and then redoing as many years gives the same moves, both standing and kept.
+- Saving moves, standing and kept, changes only their chapter, and never makes its best score worse.
+  It's done exactly when the save is still the one that the player was looking at.
+- Once a damaged save has been taken apart, each story that could be read, and is the only one for
+  its year, is kept as it is. Exactly the others are reported as lost, and nothing is kept in their
+  place. Taking it apart and reading each story are only tested.
 - A score at par earns three stars, one more earns two, and any higher one earns one.
 
 **Hints.** "Any way to win" means any list of moves that `Game.play` accepts and that ends in a win.
@@ -112,7 +118,8 @@ These hold for any family and any coats, and not only the eight in the album.
 - The move that Grandmother suggests starts such a plan, the number of coats that she names is
   right, and the choices that she fills in make that move.
 - She only says that there's no way through when there's none, and then names the latest year from
-  which there was one.
+  which there was one. The year that a lost story offers is found by the same function: there's a
+  way to win from it, and none from any later year of that story.
 
 **The portrait.** A scene is the list of coats and places that the portrait is drawn from.
 
@@ -126,8 +133,9 @@ These hold for any family and any coats, and not only the eight in the album.
 **Where the proofs stop.** They're about calls that return, so they don't rule out a panic, such as
 from a growth chart that's shorter than the eldest's, or say how long a hint takes. They say nothing
 about the figures in `chapters`, the views, or how `play` joins the parts together. That includes
-which move the player's choices make, and which moves and score are handed over to be saved. A
-browser has no lock on its storage, so if two tabs save within milliseconds, one save may be lost.
+which move the player's choices or Redo make, which year a button goes back to, and which moves and
+score are handed over to be saved. A browser has no lock on its storage, so if two tabs save within
+milliseconds, one save may be lost.
 
 ## What's only tested
 
@@ -142,8 +150,10 @@ browser has no lock on its storage, so if two tabs save within milliseconds, one
 - That the page says "Patch it first" exactly when the cousin would take that coat a year later.
 - That the portrait and the cards draw what the scene says. One whole story of the Parks is read
   back frame by frame.
-- All else that the page shows and saves: the sentences, the arrows, the growth charts, undo and
-  going back, the keys, reloading, a damaged save, two tabs and a phone's width.
+- That a damaged save is taken apart rightly, that the notice names the right families, and that the
+  damaged text is set aside. Saves are drawn with any of the chapters damaged, in several ways.
+- All else that the page shows and saves: the sentences, the arrows, the growth charts, the buttons
+  that go back and redo, the keys, reloading, two tabs and a phone's width.
 
 Random games are also compared with a separate, plain model of the rules, in case a claim and the
 code share a mistake.
@@ -153,10 +163,11 @@ code share a mistake.
 It's all in site/src. The rules are in `coats`, `wardrobe`, `family` and `game`, and the puzzles in
 `chapters`. `solver` and `advice` make the hints, and `scene` and `frames` say where each coat is
 drawn. `play` holds the page's state, which is mostly a list of moves that `story` plays again.
-`portrait` and `planner` are the main views.
+`history` has the rules for going back and redoing, `progress` is what's saved, and `salvage` keeps
+what it can of a damaged save. `portrait` and `planner` are the main views.
 
 The page uses Stet's look, icons, dialog, tabs and shortcuts. It leaves out extra/undo, since the
-saved list of moves is already the history, and has to outlast a reload. It leaves out
+saved lists of moves are already the history, and have to outlast a reload. It leaves out
 extra/data_table, since the growth charts are drawings and nothing is sorted or filtered, and toasts
 and tooltips, since every message has a fixed place that a touch screen can see too. The notice of a
 damaged save is the look's alert, since a toast that stays would cover the move's button on a phone.
