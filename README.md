@@ -56,6 +56,50 @@ the save can be taken apart into chapters.
   only damage if the list of chapters or of moves is missing too, as when its name is misspelled.
 - A move that can be read but that the rules refuse isn't damage. The story stops before it.
 
+## The neighbors
+
+There are three streets, each with houses 1 to 999, and a different puzzle in every house.
+
+| Street | Years | Par | Of the first moves that keep everyone warm, those that can still win |
+|-|-|-|-|
+| Easy Street | 4 | 1 or 2 | at least half |
+| Middle Lane | 5 | 2 or 3 | under half |
+| Steep Hill | 6 | 2 to 4 | at most a quarter |
+
+These must always hold:
+
+- Every house can be won, and its par is the fewest purchases that can win it.
+- An address gives the same family to everyone, on every visit, whatever they've played before.
+- Nothing that's done at one house, and no link that's opened, costs another house or chapter its
+  years or stars.
+
+**The families.** No house can be won before its last two years. Each has a surname, a first year,
+and five differently named cousins of varied looks. Sizes stay within 2 to 15, and grow by 0 to 2 a
+year. Nobody starts bigger than an older cousin, starts in a color they hate, or hates their
+favorite. There's one red coat, and the youngest loves red.
+
+**Getting there.** In the Album, choose a street and type a number, or press "Next house" for that
+street's lowest house that hasn't been won. A win offers the same, unless the whole street is won.
+
+- "Copy link" gives a link that opens the house, with the visitor's own progress.
+- An address that doesn't exist, typed or linked, gets a sentence and changes nothing.
+- A reload stays with the family that was being played, even after a link to another.
+
+**Playing.** A house is played and saved as a chapter is, and all of "Years and stars" goes for it.
+
+- A house's story goes by its address, so families may share a surname or a first year. The notice
+  of a damaged save names a house by its address.
+- The Album lists the houses where a move has been made, with their stars. Each street totals its
+  own, and "of 24 stars" counts only the chapters.
+
+## Reading a family
+
+- Where the cards are below the move, as on a phone, each "For" button has its cousin's size this
+  year and next, and their loved and hated colors.
+- Once a color or an attic coat is chosen, the cousins who'd refuse it are marked, by more than
+  color alone. Choosing one still gives the reason.
+- A coat is "patched to last 6 winters", however many it had left.
+
 ## Where the brief was silent
 
 - The player chooses who gets a coat that's bought or brought down. Only a replaced coat is "loose".
