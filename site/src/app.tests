@@ -119,14 +119,14 @@ test "a move can be chosen in the portrait, which draws its chain" {
   expect tab.texts(css(".arrow")) == ["7", "8", "7", "6", "5", "1"]
   tab.click("Patch")
   tab.click(css(".plate", text: "Dot"))
-  expect tab.texts(css(".lines .line")) == ["Dot’s yellow 6 is patched for 6 more winters."]
+  expect tab.texts(css(".lines .line")) == ["Dot’s yellow 6 is patched to last 6 winters."]
   expect tab.texts(css(".coat.chosen")) == ["6"]
 }
 
 test "a year can be played from the keyboard, and a key pressed again doesn't play another" {
   tab = open_tab("/")
   for key in ["p", "3"] { tab.press(key) }
-  expect tab.texts(css(".lines .line")) == ["Cora’s green 7 is patched for 6 more winters."]
+  expect tab.texts(css(".lines .line")) == ["Cora’s green 7 is patched to last 6 winters."]
   for key in ["b", "1", "w", "w", "w", "w"] { tab.press(key) }
   expect tab.is_visible("Autumn 1952") and worn(tab)[0] == "brown 8"
   for key in ["u", "u", "h", "w", "w"] { tab.press(key) }

@@ -26,7 +26,7 @@ pub fn headline(family: Family, entry: Entry) -> Text {
     :bring_down(_, rank) => "{family.name_of(rank)} gets the {coat} from the attic."
     :patch(id) => {
       whose = entry.before.wardrobe.wearer_of(id).map(rank => family.name_of(rank)) else "The attic"
-      "{whose}’s {coat} is patched for {full_winters} more winters."
+      "{whose}’s {coat} is patched to last {full_winters} winters."
     }
   }
 }

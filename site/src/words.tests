@@ -20,8 +20,8 @@ test "a chain is told a coat at a time" {
 }
 
 test "a patch says whose coat it is" {
-  expect told(sample(), :patch(2)) == ["Cat’s yellow 6 is patched for 6 more winters."]
-  expect told(sample(), :patch(6)) == ["The attic’s blue 10 is patched for 6 more winters."]
+  expect told(sample(), :patch(2)) == ["Cat’s yellow 6 is patched to last 6 winters."]
+  expect told(sample(), :patch(6)) == ["The attic’s blue 10 is patched to last 6 winters."]
 }
 
 test "a cousin who's passed over is given a reason" {
