@@ -14,3 +14,9 @@ button[aria-pressed="true"] {
 
 .tile { flex-direction: column; gap: 1px; height: auto; padding: 5px 0; font-size: 0.6875rem; line-height: 1.2; }
 .tile small { color: var(--muted-foreground); font-size: 0.6875rem; }
+
+/* A cousin who'd refuse the coat is struck out and badged, but can still be asked why. */
+.cousin-choice { position: relative; }
+.refusing { border-style: dashed; border-color: var(--muted-foreground); }
+.refusing .name { text-decoration: line-through; }
+.mark { position: absolute; top: -6px; right: -3px; display: flex; border-radius: 50%; background: var(--sheet); color: var(--primary-text); }

@@ -1,4 +1,5 @@
 // What there is to choose for each kind of move.
+import icons { Icon }
 import ./cards { Swatch }
 import ./coat_art { CoatIcon }
 import ./coats { max_room }
@@ -85,12 +86,19 @@ view CoatChoice(id: CoatId, caption: Str, is_chosen: Bool) {
 view CousinChoices() {
   <Choices label="For">
     for rank, cousin in play.family.cousins key rank {
+      is_refusing = play.draft.is_refused_by(play.family, play.game, rank)
       <button
+        class="cousin-choice"
+        class.refusing={is_refusing}
         aria-label="For {cousin.name}"
+        aria-description={if is_refusing { "Would refuse it" }}
         aria-pressed={play.draft.cousin == rank}
         on.click={play.choose_cousin(rank)}
       >
-        {cousin.name}
+        <span class="name">{cousin.name}</span>
+        if is_refusing {
+          <span class="mark" title="Would refuse it"><Icon name={icons.ban}/></span>
+        }
       </button>
     }
   </Choices>

@@ -66,6 +66,18 @@ pub fn Draft.coat(self) -> CoatId? {
   }
 }
 
+// Whether a cousin would turn down the color or the attic coat that the player has chosen. The
+// color that stands in until one is chosen doesn't count, since it changes with the cousin.
+pub fn Draft.is_refused_by(self, family: Family, game: Game, rank: Rank) -> Bool {
+  spec is_coat_chosen =
+    (@kind == :buy and @color is not none) or (@kind == :attic and @from_attic is not none)
+  claim result == (is_coat_chosen and Draft { ..self, cousin: rank }.forecast(family, game) is :refused(_))
+
+  if @kind == :patch or (@kind == :buy and @color is none) { return false }
+  move = Draft { ..self, cousin: rank }.move(family, game.turn) else return false
+  game.outcome_of(family, move) is none
+}
+
 pub type Forecast = unfinished | refused(Text) | ready(Entry)
 
 // The forecast is the move itself, played on a copy, so it can't differ from what then happens.
