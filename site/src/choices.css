@@ -20,3 +20,26 @@ button[aria-pressed="true"] {
 .refusing { border-style: dashed; border-color: var(--muted-foreground); }
 .refusing .name { text-decoration: line-through; }
 .mark { position: absolute; top: -6px; right: -3px; display: flex; border-radius: 50%; background: var(--sheet); color: var(--primary-text); }
+
+/* Where the cards are below the move, each cousin's button has their facts, in line with the labels. */
+.facts { display: none; }
+
+@media (max-width: 1060px) {
+  .cousins { align-items: start; }
+  .cousins .label { display: grid; padding-top: 4px; }
+  .cousin-choice { flex-direction: column; justify-content: start; gap: 0; min-width: 0; height: auto; padding: 3px 0; }
+  .name { line-height: 1.25rem; }
+  .facts { display: grid; font-size: 0.75rem; font-weight: 400; line-height: 0.9375rem; }
+  .facts > :nth-child(3) { border-top: 1px solid var(--rule); }
+  .label .facts > :nth-child(3) { border-color: transparent; }
+}
+
+/* On a phone the cousins go above the attic's coats, where the move's button can't cover them. */
+@media (max-width: 600px) {
+  .from-attic { display: flex; flex-direction: column-reverse; gap: 6px; }
+  .from-attic .cousins { margin-top: 0; }
+}
+
+@media (max-width: 380px) {
+  .facts { font-size: 0.625rem; }
+}

@@ -3,6 +3,7 @@ import icons { Icon }
 import ./cards { Swatch }
 import ./coat_art { CoatIcon }
 import ./coats { max_room }
+import ./family { Cousin }
 import ./play
 import ./wardrobe { CoatId }
 import ./words { coat_name }
@@ -51,8 +52,10 @@ pub view PatchChoices() {
 }
 
 pub view AtticChoices() {
-  <AtticCoats chosen={play.draft.from_attic}/>
-  <CousinChoices/>
+  <div class="from-attic">
+    <AtticCoats chosen={play.draft.from_attic}/>
+    <CousinChoices/>
+  </div>
 }
 
 view AtticCoats(chosen: CoatId?) {
@@ -84,24 +87,43 @@ view CoatChoice(id: CoatId, caption: Str, is_chosen: Bool) {
 }
 
 view CousinChoices() {
-  <Choices label="For">
-    for rank, cousin in play.family.cousins key rank {
-      is_refusing = play.draft.is_refused_by(play.family, play.game, rank)
-      <button
-        class="cousin-choice"
-        class.refusing={is_refusing}
-        aria-label="For {cousin.name}"
-        aria-description={if is_refusing { "Would refuse it" }}
-        aria-pressed={play.draft.cousin == rank}
-        on.click={play.choose_cousin(rank)}
-      >
-        <span class="name">{cousin.name}</span>
-        if is_refusing {
-          <span class="mark" title="Would refuse it"><Icon name={icons.ban}/></span>
-        }
-      </button>
-    }
-  </Choices>
+  <div class="choices cousins" role="group" aria-label="For">
+    <span class="label" aria-hidden="true">
+      <span class="name">"For"</span>
+      <span class="facts"><span>"Grows"</span><span>"Loves"</span><span>"Never"</span></span>
+    </span>
+    <div class="options">
+      for rank, cousin in play.family.cousins key rank {
+        is_refusing = play.draft.is_refused_by(play.family, play.game, rank)
+        <button
+          class="cousin-choice"
+          class.refusing={is_refusing}
+          aria-label="For {cousin.name}"
+          aria-description={if is_refusing { "Would refuse it" }}
+          aria-pressed={play.draft.cousin == rank}
+          on.click={play.choose_cousin(rank)}
+        >
+          <span class="name">{cousin.name}</span>
+          <Facts cousin={cousin} turn={play.game.turn}/>
+          if is_refusing {
+            <span class="mark" title="Would refuse it"><Icon name={icons.ban}/></span>
+          }
+        </button>
+      }
+    </div>
+  </div>
+}
+
+// What a move needs from a cousin's card, for a window in which the cards are out of sight.
+view Facts(cousin: Cousin, turn: Int) {
+  <span class="facts">
+    <span class="grows">
+      <b>"{cousin.sizes[turn]}"</b>
+      if cousin.sizes.get(turn + 1) is some(next) { " → {next}" }
+    </span>
+    <span class="loved"><Swatch color={cousin.loves}/></span>
+    for color in cousin.hates { <span class="hated"><Swatch color={color}/></span> }
+  </span>
 }
 
 view Choices(label: Str, children: view()) {
