@@ -2,9 +2,11 @@
 import ./coats { Coat, Color, Winters }
 import ./family { Cousin, Family }
 import ./looks { Look, look }
+import ./streets { Address }
 import ./wardrobe { cousin_count }
 
-// `par` is the fewest purchases with which the story can be won.
+// `par` is the fewest purchases with which the story can be won. A neighbor's house is played as a
+// chapter too, and only those have an `address`.
 pub data Chapter {
   title: Text,
   blurb: Text,
@@ -12,6 +14,7 @@ pub data Chapter {
   wallpaper_hue: Int,
   looks: [Look; cousin_count],
   family: Family,
+  address: Address? = none,
 }
 
 pub const chapters: List<Chapter> = [

@@ -133,7 +133,7 @@ proof fn wins_in_time(family: Family, game: Game, moves: [Move]) {
 }
 
 // Every move that the rules allow is here, among some that they don't. The free ones come first.
-fn moves_to_try(family: Family, game: Game) -> List<Move> {
+pub fn moves_to_try(family: Family, game: Game) -> List<Move> {
   claim every move: Move {
     if game.allows(family, move) { result.has(move) }
   }
