@@ -24,7 +24,7 @@ pub view Album(on.close) {
         <button
           class="photo plain"
           aria-label={chapter.title}
-          aria-current={chapter.title == play.chapter.title}
+          aria-current={chapter.key() == play.chapter.key()}
           on.click={
             play.open(chapter)
             on.close()
@@ -43,7 +43,7 @@ pub view Album(on.close) {
 }
 
 fn stars_in(chapter: Chapter, progress: Progress) -> Int {
-  chapter.stars_for(progress.record_of(chapter.family.first_year).best else return 0)
+  chapter.stars_for(progress.record_of(chapter.key()).best else return 0)
 }
 
 // The cousins in their first year, standing closer together than they do in the portrait.

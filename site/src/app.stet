@@ -29,7 +29,7 @@ view Page() {
     if play.loss is some(loss) { <Notice loss={loss}/> }
     <main>
       <div class="stage">
-        <div class="picture"><Picture key={play.chapter.title}/></div>
+        <div class="picture"><Picture key={play.chapter.key()}/></div>
         <div class="charts"><Cards family={play.family} scene={play.scene}/></div>
       </div>
       <div class="side">

@@ -232,6 +232,10 @@ fn cousin(name: Str, sizes: List<Size>, loves: Color, hates: List<Color>, coat: 
 
 fn coat(color: Color, size: Int, winters: Winters) -> Coat { Coat { color, size, winters } }
 
+// What the story is saved under. It isn't a position, so that the album can be reordered without
+// losing anything, and houses may share a first year with anyone.
+pub fn Chapter.key(self) -> Int { @address?.key() else @family.first_year }
+
 pub fn Chapter.title_in_sentence(self) -> Text { @title.replace("The ", "the ") }
 
 // A win at par earns three stars, and each extra purchase costs one, down to the last.

@@ -67,7 +67,7 @@ test "in every chapter, a lost story offers the latest year that can be won, as 
     turn = story.entries.find_last_where(it => cheapest_win(family, it.before) is not none)
     year = family.first_year + (turn else panic("the chapter can't be won"))
 
-    var progress = Progress { open_year: family.first_year }
+    var progress = Progress { open_key: family.first_year }
     progress.records[family.first_year] = Record { moves }
     tab.store(:local, "hand-me-down-coats", json.encode(progress))
     expect becomes_true(1s, () => offer(tab) == ["Try {year} again"])

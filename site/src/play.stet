@@ -40,11 +40,11 @@ pub data Showing { entry: Entry, frame: Frame }
 pub var showing: Showing? = none
 
 pub live progress = @saved.value
-live position = chapters.find_where(it => it.family.first_year == @progress.open_year) else 0
+live position = chapters.find_where(it => it.key() == @progress.open_key) else 0
 pub live chapter = chapters[@position]
 pub live next_chapter = chapters.get(@position + 1)
 pub live family = @chapter.family
-live record = @progress.record_of(@family.first_year)
+live record = @progress.record_of(@chapter.key())
 pub live story = Story.replay(@family, @record.moves)
 pub live game = @story.game
 live history = History { moves: @story.moves(), kept: @record.kept }
@@ -70,7 +70,7 @@ tested claim if @hint is some(:go_back(turn)) { turn < @story.entries.size }
 
 // A win that was played on the page is in the album by the time that it shows.
 tested claim if @game.ending == :won {
-  @progress.record_of(@family.first_year).best is some(best) and best <= @game.purchases
+  @progress.record_of(@chapter.key()).best is some(best) and best <= @game.purchases
 }
 
 pub fn choose_kind(kind: Kind) {
@@ -142,17 +142,17 @@ pub fn redo() {
 // shows that instead.
 fn set_moves(next: History) -> Bool {
   seen = copy @progress
-  first_year = @family.first_year
+  key = @chapter.key()
   outcome = Story.replay(@family, next.moves).game
   won_with: Size? = if outcome.ending == :won { outcome.purchases } else { none }
-  is_set = save(it => it.set_moves(seen, first_year, next, won_with))
+  is_set = save(it => it.set_moves(seen, key, next, won_with))
   clear_desk()
   is_set
 }
 
 pub fn open(chapter: Chapter) {
-  first_year = chapter.family.first_year
-  save(it => it.open_year = first_year)
+  key = chapter.key()
+  save(it => it.open_key = key)
   clear_desk()
 }
 

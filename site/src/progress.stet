@@ -7,14 +7,15 @@ import ./history { History }
 // has been won.
 pub data Record { moves: List<Move> = [], kept: List<Move> = [], best: Size? = none }
 
-// Chapters go by their first year, so that the album can be reordered without losing anything.
-pub data Progress { open_year: Int? = none, records: Map<Int, Record> = Map() }
+// Stories go by `Chapter.key`. The houses are in the same list as the chapters, so a tab that still
+// has a version without them keeps their stories when it saves.
+pub data Progress { open_key: Int? = none, records: Map<Int, Record> = Map() }
 
 pub Record is Json
-pub Progress is Json
+pub Progress is Json { open_key as "open_year" }
 
-pub fn Progress.record_of(self, first_year: Int) -> Record {
-  @records.get(first_year) else Record {}
+pub fn Progress.record_of(self, key: Int) -> Record {
+  @records.get(key) else Record {}
 }
 
 // Replaces a chapter's history, unless the save is no longer the one that the player has `seen`.
@@ -22,7 +23,7 @@ pub fn Progress.record_of(self, first_year: Int) -> Record {
 pub fn Progress.set_moves(
   edit self,
   seen: Progress,
-  first_year: Int,
+  key: Int,
   history: History,
   won_with: Size?,
 ) -> Bool {
@@ -31,23 +32,23 @@ pub fn Progress.set_moves(
   claim if not result { identical(self, old self) }
 
   // The moves go to that chapter, along with any win, and all else stays as it was.
-  claim if result { @record_of(first_year).moves == history.moves }
-  claim if result { @record_of(first_year).kept == history.kept }
+  claim if result { @record_of(key).moves == history.moves }
+  claim if result { @record_of(key).kept == history.kept }
   claim if result and won_with is some(purchases) {
-    @record_of(first_year).best is some(best) and best <= purchases
+    @record_of(key).best is some(best) and best <= purchases
   }
 
-  claim @open_year == old @open_year
-  claim every year: Int {
-    year == first_year or @record_of(year) == (old self).record_of(year)
+  claim @open_key == old @open_key
+  claim every other: Int {
+    other == key or @record_of(other) == (old self).record_of(other)
   }
 
-  claim if (old self).record_of(first_year).best is some(before) {
-    @record_of(first_year).best is some(now) and now <= before
+  claim if (old self).record_of(key).best is some(before) {
+    @record_of(key).best is some(now) and now <= before
   }
 
   if self != seen { return false }
-  @records.get_or_insert(first_year, Record {}).update(history, won_with)
+  @records.get_or_insert(key, Record {}).update(history, won_with)
   true
 }
 

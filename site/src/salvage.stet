@@ -2,8 +2,8 @@
 import json { Json, RawJson }
 import ./progress { Progress, Record }
 
-// Stories go by their first year, which is none if even that can't be read.
-pub type Loss = album | stories(first_years: List<Int?>)
+// Stories go by their key, which is none if even that can't be read.
+pub type Loss = album | stories(keys: List<Int?>)
 
 pub data Salvage { progress: Progress, loss: Loss }
 
@@ -11,8 +11,8 @@ pub data Salvage { progress: Progress, loss: Loss }
 data OpenYear is Json { open_year: Int? = none }
 data Records is Json { records: List<RawJson> }
 
-// As much as can be read of one chapter's `[first year, record]`.
-data Part { first_year: Int? = none, record: Record? = none }
+// As much as can be read of one chapter's `[key, record]`.
+data Part { key: Int? = none, record: Record? = none }
 
 // Returns none if any of the save is damaged.
 pub fn read_whole(save: Str) -> Progress? {
@@ -28,15 +28,15 @@ pub fn Salvage.of(save: Str) -> Salvage? {
 
   (records, lost) = sort_out(whole.records.map(it => Part.of(it.text())))
   if is_readable and lost.is_empty() { return none }
-  open_year = json.try_decode<OpenYear>(save)?.open_year
-  Salvage { progress: Progress { open_year, records }, loss: :stories(lost) }
+  open_key = json.try_decode<OpenYear>(save)?.open_year
+  Salvage { progress: Progress { open_key, records }, loss: :stories(lost) }
 }
 
 fn Part.of(text: Str) -> Part {
   items = json.try_decode<List<RawJson>>(text) else return Part {}
-  year = items.first() else return Part {}
+  first = items.first() else return Part {}
   Part {
-    first_year: json.try_decode<Int>(year.text()),
+    key: json.try_decode<Int>(first.text()),
     record: if items is [_, record] { read_fields<Record>(record.text(), "moves") } else { none },
   }
 }
@@ -49,34 +49,34 @@ fn read_fields<T: Json + Owned>(text: Str, always_writes: Str) -> T? {
   json.decode_strict<T>(text) catch _ { return none }
 }
 
-// Returns the records to keep, and the years of those that are lost. If a year has two records,
+// Returns the records to keep, and the keys of those that are lost. If a key has two records,
 // neither is kept, since choosing would be a guess.
 fn sort_out(parts: [Part]) -> (Map<Int, Record>, List<Int?>) {
   // A sound story is kept as it is, whatever has happened to the others.
   claim every part in parts {
-    if part.first_year is some(year) and is_sound(part, parts) {
-      result.0.get(year) == part.record and not result.1.has(year)
+    if part.key is some(key) and is_sound(part, parts) {
+      result.0.get(key) == part.record and not result.1.has(key)
     }
   }
 
   // Any other is reported, and nothing is kept in its place.
-  claim every part in parts { is_sound(part, parts) or result.1.has(part.first_year) }
-  claim every year, _ in result.0 {
-    any part in parts { part.first_year == year } and not result.1.has(year)
+  claim every part in parts { is_sound(part, parts) or result.1.has(part.key) }
+  claim every key, _ in result.0 {
+    any part in parts { part.key == key } and not result.1.has(key)
   }
 
-  claim every year in result.1 {
-    any part in parts { part.first_year == year }
+  claim every key in result.1 {
+    any part in parts { part.key == key }
   }
 
   var records = Map<Int, Record>(), lost = List<Int?>()
   for part in parts {
-    if part.first_year is some(year)
+    if part.key is some(key)
         and part.record is some(record)
-        and parts.count(it => it.first_year == year) == 1 {
-      records[year] = record
+        and parts.count(it => it.key == key) == 1 {
+      records[key] = record
     } else {
-      lost.push(part.first_year)
+      lost.push(part.key)
     }
   }
 
@@ -84,7 +84,5 @@ fn sort_out(parts: [Part]) -> (Map<Int, Record>, List<Int?>) {
 }
 
 spec fn is_sound(part: Part, parts: [Part]) -> Bool {
-  part.first_year is not none
-    and part.record is not none
-    and parts.count(it => it.first_year == part.first_year) == 1
+  part.key is not none and part.record is not none and parts.count(it => it.key == part.key) == 1
 }

@@ -11,7 +11,7 @@ test "whatever the page saves is sound" (progress: Progress) {
 }
 
 test "a field that's left out, or that a later version has added, isn't damage" {
-  expect read_whole(`{"open_year":1958}`) == Progress { open_year: 1958 }
+  expect read_whole(`{"open_year":1958}`) == Progress { open_key: 1958 }
   expect read_whole(`{"records":[[1951,{"moves":[{"patch":0}],"best":1,"new":7}]],"new":7}`) == kept
 }
 
@@ -62,6 +62,6 @@ test "any JSON in place of one record leaves all the others" (
   _ = others.records.swap_remove(1958)
   parts = others.records.map((year, record) => json.encode((year, record)))
     + ["[1958,\{\"moves\":[7,{junk.tree().json()}]}]"]
-  save = "\{\"open_year\":{json.encode(others.open_year)},\"records\":[{parts.join(",")}]}"
+  save = "\{\"open_year\":{json.encode(others.open_key)},\"records\":[{parts.join(",")}]}"
   expect Salvage.of(save) == Salvage { progress: others, loss: :stories([1958]) }
 }
