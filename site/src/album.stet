@@ -5,6 +5,7 @@ import ./coat_art { CoatArt }
 import ./ending { Stars }
 import ./figure { Body, Head, Posed }
 import ./layout { body_pose, coat_pose, head_pose }
+import ./neighborhood { Neighborhood }
 import ./play
 import ./progress { Progress }
 
@@ -39,6 +40,12 @@ pub view Album(on.close) {
         </button>
       }
     </div>
+    <Neighborhood
+      on.visit={
+        play.visit(value)
+        on.close()
+      }
+    />
   </dialog.Dialog>
 }
 

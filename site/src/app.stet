@@ -131,6 +131,7 @@ view Goal() {
         "Bought {play.game.purchases} · par {play.chapter.par}"
       </span>
     </div>
+    if play.chapter.address is some(address) { <p class="address">{address.label()}</p> }
     <p class="aim">
       "Keep everyone warm, and get Grandmother’s " <b>"red coat"</b>
       " onto {@family.name_of(youngest)} by {@family.first_year + @family.years() - 1}."

@@ -43,7 +43,7 @@ view Victory() {
     <button class="primary" autofocus on.click={play.open(next)}>
       "Pass it on to {next.title_in_sentence()}"
     </button>
-  } else {
+  } else if play.chapter.address is none {
     <p>"That’s the last page of the album, and the coat is still going."</p>
   }
   <button on.click={play.go_back_to(0)}>"Play it again"</button>

@@ -6,10 +6,12 @@ import ./coats { Color }
 import ./draft { Draft, Kind }
 import ./frames { Frame, frames_of }
 import ./history { History }
+import ./neighbors { house_at }
 import ./progress { Progress }
 import ./salvage { Salvage, read_whole }
 import ./scene { Scene }
 import ./story { Entry, Story }
+import ./streets { Address }
 import ./wardrobe { CoatId, Rank }
 
 const save_key = "hand-me-down-coats"
@@ -40,9 +42,11 @@ pub data Showing { entry: Entry, frame: Frame }
 pub var showing: Showing? = none
 
 pub live progress = @saved.value
-live position = chapters.find_where(it => it.key() == @progress.open_key) else 0
-pub live chapter = chapters[@position]
-pub live next_chapter = chapters.get(@position + 1)
+live open_key = @progress.open_key
+live address = if @open_key is some(key) { Address.of_key(key) } else { none }
+live position = chapters.find_where(it => it.key() == @open_key) else 0
+pub live chapter = if @address is some(address) { house_at(address) } else { chapters[@position] }
+pub live next_chapter = if @address is none { chapters.get(@position + 1) } else { none }
 pub live family = @chapter.family
 live record = @progress.record_of(@chapter.key())
 pub live story = Story.replay(@family, @record.moves)
@@ -150,8 +154,11 @@ fn set_moves(next: History) -> Bool {
   is_set
 }
 
-pub fn open(chapter: Chapter) {
-  key = chapter.key()
+pub fn open(chapter: Chapter) { open_story(chapter.key()) }
+
+pub fn visit(address: Address) { open_story(address.key()) }
+
+fn open_story(key: Int) {
   save(it => it.open_key = key)
   clear_desk()
 }

@@ -53,3 +53,27 @@ pub fn album_stars(tab: BrowserTab) -> List<Text> {
   tab.click("Close")
   total
 }
+
+pub fn open_house(tab: BrowserTab, number: Int, street: Str) {
+  tab.click("Album")
+  tab.type("Street", street)
+  tab.type("House number", "{number}")
+  tab.click("Open")
+}
+
+// The address of the house that's open, if any is.
+pub fn address(tab: BrowserTab) -> List<Text> { tab.texts(css(".address")) }
+
+pub fn follow_hints(tab: BrowserTab, years: Int) {
+  for _ in 0..years {
+    if tab.is_disabled("Hint") { return }
+    tab.click("Hint")
+    go(tab, css(".go"))
+  }
+}
+
+pub fn win_the_hartleys(tab: BrowserTab) {
+  buy_for_ada(tab)
+  patch_for_bert(tab, 5)
+  bring_down_for_bert(tab)
+}

@@ -1,0 +1,98 @@
+import test_tabs { BrowserTab, becomes_true, css, open_tab }
+import ./chapters { Chapter }
+import ./neighbors { house_at }
+import ./steps {
+  address, album_stars, buy_for_ada, follow_hints, open_chapter, open_house, win_the_hartleys, worn,
+}
+
+with test_tabs
+
+// The page runs as JavaScript and this test doesn't, so it also shows that the two draw alike.
+test "a typed address opens its family, and the hints win it at par" {
+  set_time_limit(120s)
+  street = Street.all[each(0..3)]
+  house = house_at(Address { street, number: 12 })
+  cousins = house.family.cousins
+  tab = open_tab("/")
+  expect address(tab).is_empty()
+  open_house(tab, 12, street.label)
+  expect address(tab) == ["12 {street.label}"] and tab.texts(css(".goal h2")) == [house.title]
+  expect tab.is_visible("Year 1 of {street.years}")
+  expect tab.texts(css(".plate")) == cousins.map(it => it.name)
+  expect tab.texts(css(".chart .size")) == cousins.flat_map(it => it.sizes.map(size => "{size}"))
+  expect worn(tab) == cousins.map(it => "{it.coat.color.name} {it.coat.size}")
+
+  follow_hints(tab, street.years)
+  tab.reload()
+  expect tab.is_visible("Bought {house.par} · par {house.par}")
+  expect tab.count(css(".ending .earned")) == 3 and album_stars(tab) == ["0 of 24 stars"]
+  expect not tab.screen().contains("Pass it on") and not tab.screen().contains("last page")
+}
+
+test "a number that's on no house gets a sentence, and changes nothing" {
+  tab = open_tab("/")
+  buy_for_ada(tab)
+  saved = tab.stored(:local, "hand-me-down-coats")
+  tab.click("Album")
+  for (typed, sentence) in [
+    ("0", "There’s no house 0. They’re numbered from 1 to 999."),
+    ("1000", "There’s no house 1000. They’re numbered from 1 to 999."),
+    ("-3", "There’s no house -3. They’re numbered from 1 to 999."),
+    ("2.5", "A house number is a whole number from 1 to 999, written in digits."),
+    ("twelve", "A house number is a whole number from 1 to 999, written in digits."),
+    ("", "The address needs a house number, from 1 to 999."),
+  ] {
+    tab.type("House number", typed)
+    expect tab.count(css(".mistake")) == 0
+    tab.press_in("House number", "enter")
+    expect tab.texts(css(".mistake")) == [sentence]
+  }
+
+  tab.click("Close")
+  expect tab.is_visible("Autumn 1952") and tab.stored(:local, "hand-me-down-coats") == saved
+}
+
+// Returns the lowest such house on Easy Street.
+fn house_where(is_wanted: fn(Chapter) -> Bool) -> Int {
+  for number in 2..=999 {
+    if is_wanted(house_at(Address { street: :easy, number })) { return number }
+  }
+
+  panic("there's no such house")
+}
+
+test "families that share a first year or a surname keep their own years" {
+  first = house_at(Address { street: :easy, number: 1 })
+  other = each(
+    house_where(it => it.family.first_year == 1951),
+    house_where(it => it.family.first_year == first.family.first_year),
+    house_where(it => it.title == first.title),
+  )
+
+  tab = open_tab("/")
+  win_the_hartleys(tab)
+  open_house(tab, 1, "Easy Street")
+  follow_hints(tab, 2)
+  open_house(tab, other, "Easy Street")
+  expect tab.is_visible("Year 1 of 4") and tab.is_disabled("Redo")
+  follow_hints(tab, 1)
+  tab.click("Undo")
+
+  open_house(tab, 1, "Easy Street")
+  expect tab.is_visible("Year 3 of 4") and tab.is_disabled("Redo")
+  open_chapter(tab, "The Hartleys")
+  expect tab.is_visible("Pip has the red coat!") and album_stars(tab) == ["3 of 24 stars"]
+}
+
+test "two tabs that play a house at once stay in the same story" {
+  (first, second) = (open_tab("/"), open_tab("/"))
+  open_house(first, 7, "Middle Lane")
+  expect becomes_true(1s, () => address(second) == ["7 Middle Lane"])
+  for key in "hwuhwrhwuuhw".chars {
+    first.press("{key}")
+    second.press("{key}")
+  }
+
+  expect becomes_true(20s, () => first.screen() == second.screen())
+  expect first.count(css(".diary li")) > 0
+}
