@@ -238,9 +238,11 @@ pub fn Chapter.key(self) -> Int { @address?.key() else @family.first_year }
 
 pub fn Chapter.title_in_sentence(self) -> Text { @title.replace("The ", "the ") }
 
-// A win at par earns three stars, and each extra purchase costs one, down to the last.
 pub fn Chapter.stars_for(self, purchases: Int) -> Int {
   claim result == if purchases <= @par { 3 } else if purchases == @par + 1 { 2 } else { 1 }
 
-  (3 - (purchases - @par)).clamp(1, 3)
+  stars_against(@par, purchases)
 }
+
+// A win at par earns three stars, and each extra purchase costs one, down to the last.
+pub fn stars_against(par: Int, purchases: Int) -> Int { (3 - (purchases - par)).clamp(1, 3) }

@@ -2,6 +2,8 @@
 import ./advice { last_chance }
 import ./game { Ending, cold_cousins }
 import ./play
+import ./streets { Street }
+import ./visits { next_house }
 import ./wardrobe { youngest }
 import ./words { names }
 
@@ -38,15 +40,25 @@ view Victory() {
       "It can be done with {play.chapter.par}."
     }
   </p>
-  if play.next_chapter is some(next) {
+  if play.chapter.address is some(address) {
+    <NextHouse street={address.street}/>
+  } else if play.next_chapter is some(next) {
     <p class="muted">"When it’s outgrown, Grandmother will let the seams out again."</p>
     <button class="primary" autofocus on.click={play.open(next)}>
       "Pass it on to {next.title_in_sentence()}"
     </button>
-  } else if play.chapter.address is none {
+  } else {
     <p>"That’s the last page of the album, and the coat is still going."</p>
   }
   <button on.click={play.go_back_to(0)}>"Play it again"</button>
+}
+
+view NextHouse(street: Street) {
+  if next_house(play.progress, street) is some(next) {
+    <button class="primary" autofocus on.click={play.visit(next)}>"Next house: {next.label()}"</button>
+  } else {
+    <p>"Every house on {street.label} has had its turn with the red coat."</p>
+  }
 }
 
 view Setback(title: Str, children: view()) {

@@ -2,5 +2,11 @@
 h2 { margin: 0; font-size: 1.5rem; }
 p { margin: 0; }
 
+.streets { display: grid; grid-template-columns: repeat(auto-fit, minmax(min(250px, 100%), 1fr)); gap: 8px 18px; }
+.street { display: flex; align-items: center; justify-content: space-between; gap: 8px; padding: 10px 12px; border: 1px solid var(--rule); border-radius: var(--radius); background: var(--sheet); }
+h3 { margin: 0; font-size: 1.15rem; }
+small { color: var(--muted-foreground); }
+.street-stars, .all-won { color: var(--foreground); font-weight: 600; }
+
 form { display: grid; grid-template-columns: minmax(0, 11rem) minmax(0, 8rem) auto; justify-content: start; align-items: end; gap: 6px 10px; max-width: none; }
 .mistake { grid-column: 1 / -1; color: var(--primary-text); font-weight: 600; }

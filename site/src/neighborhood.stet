@@ -1,12 +1,37 @@
 // The album's section for the neighbors, from which a house is opened.
 import ./play
 import ./streets { Address, BadAddress, Street }
+import ./visits { next_house, stars_on }
 
 pub view Neighborhood(on.visit: Address) {
   <section class="neighborhood" aria-label="The neighbors">
     <h2>"The neighbors"</h2>
+    <div class="streets">
+      for street in Street.all { <StreetSign street={street} on.visit={on.visit(value)}/> }
+    </div>
     <AddressForm on.visit={on.visit(value)}/>
   </section>
+}
+
+view StreetSign(street: Street, on.visit: Address) {
+  live stars = stars_on(play.progress, street)
+  live next = next_house(play.progress, street)
+
+  <div class="street" role="group" aria-label={street.label}>
+    <div>
+      <h3>{street.label}</h3>
+      <small>
+        "{street.years} years · " <b class="street-stars">{@stars.with_noun("star", "stars")}</b>
+      </small>
+    </div>
+    if @next is some(next) {
+      <button aria-label="Next house on {street.label}" on.click={on.visit(next)}>
+        "Next house"
+      </button>
+    } else {
+      <p class="all-won">"All won!"</p>
+    }
+  </div>
 }
 
 view AddressForm(on.visit: Address) {

@@ -1,9 +1,12 @@
+import json
 import test_tabs { BrowserTab, becomes_true, css, open_tab }
 import ./chapters { Chapter }
 import ./neighbors { house_at }
 import ./steps {
-  address, album_stars, buy_for_ada, follow_hints, open_chapter, open_house, win_the_hartleys, worn,
+  address, album_stars, buy_for_ada, follow_hints, open_chapter, open_house, open_next_house,
+  street_stars, win_the_hartleys, worn,
 }
+import ./visits { won_street }
 
 with test_tabs
 
@@ -95,4 +98,33 @@ test "two tabs that play a house at once stay in the same story" {
 
   expect becomes_true(20s, () => first.screen() == second.screen())
   expect first.count(css(".diary li")) > 0
+}
+
+test "on a first visit the next house is number 1, and its win offers number 2" {
+  tab = open_tab("/")
+  expect street_stars(tab) == ["0 stars", "0 stars", "0 stars"]
+  open_next_house(tab, "Easy Street")
+  expect address(tab) == ["1 Easy Street"] and tab.is_visible("Year 1 of 4")
+  follow_hints(tab, 4)
+  expect tab.count(css(".diary li")) is 3 | 4 and tab.count(css(".ending .earned")) == 3
+  expect tab.is_visible("Bought 2 · par 2")
+  expect street_stars(tab) == ["3 stars", "0 stars", "0 stars"]
+  expect album_stars(tab) == ["0 of 24 stars"]
+  tab.click("Next house: 2 Easy Street")
+  expect address(tab) == ["2 Easy Street"] and tab.is_visible("Year 1 of 4")
+}
+
+test "a win offers a lower house that was skipped, and none once the street is won" {
+  set_time_limit(120s)
+  tab = open_tab("/")
+  tab.store(:local, "hand-me-down-coats", json.encode(won_street(:easy, but: [5, 999])))
+  open_house(tab, 999, "Easy Street")
+  follow_hints(tab, 4)
+  tab.click("Next house: 5 Easy Street")
+  follow_hints(tab, 4)
+  expect tab.texts(css(".ending button")) == ["Play it again"]
+  expect tab.is_visible("Every house on Easy Street has had its turn with the red coat.")
+  expect street_stars(tab) == ["2,997 stars", "0 stars", "0 stars"]
+  tab.click("Album")
+  expect not tab.is_visible("Next house on Easy Street") and tab.count(css(".all-won")) == 1
 }

@@ -25,8 +25,10 @@ fn listing_at(address: Address) -> Listing {
   directory[Int(address.street) * last_house + address.number - 1]
 }
 
+pub fn par_at(address: Address) -> Int { listing_at(address).par }
+
 pub fn house_at(address: Address) -> Chapter {
-  claim result.address == address
+  claim result.address == address and result.par == par_at(address)
 
   listing = listing_at(address)
   household = Household.at(address)

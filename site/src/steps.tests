@@ -77,3 +77,15 @@ pub fn win_the_hartleys(tab: BrowserTab) {
   patch_for_bert(tab, 5)
   bring_down_for_bert(tab)
 }
+
+pub fn open_next_house(tab: BrowserTab, street: Str) {
+  tab.click("Album")
+  tab.click("Next house on {street}")
+}
+
+pub fn street_stars(tab: BrowserTab) -> List<Text> {
+  tab.click("Album")
+  totals = tab.texts(css(".street-stars"))
+  tab.click("Close")
+  totals
+}

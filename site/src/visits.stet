@@ -1,0 +1,42 @@
+// How the player has got on with the neighbors.
+import ./chapters { stars_against }
+import ./neighbors { par_at }
+import ./progress { Progress }
+import ./streets { Address, HouseNumber, Street, last_house }
+
+spec fn is_won(progress: Progress, street: Street, number: HouseNumber) -> Bool {
+  progress.record_of(Address { street, number }.key()).best is not none
+}
+
+// The street's lowest house that hasn't been won, or none if they all have.
+pub fn next_house(progress: Progress, street: Street) -> Address? {
+  claim match result {
+    some(next) => next.street == street
+      and not is_won(progress, street, next.number)
+      and every lower in 1..next.number { is_won(progress, street, lower) }
+    none => every number in 1..=999 { is_won(progress, street, number) }
+  }
+
+  for number in 1..=last_house {
+    address = Address { street, number }
+    if progress.record_of(address.key()).best is none { return address }
+  }
+
+  none
+}
+
+pub fn stars_at(progress: Progress, address: Address) -> Int {
+  claim match progress.record_of(address.key()).best {
+    some(best) => result
+      == if best <= par_at(address) { 3 } else if best == par_at(address) + 1 { 2 } else { 1 }
+    none => result == 0
+  }
+
+  stars_against(par_at(address), progress.record_of(address.key()).best else return 0)
+}
+
+pub fn stars_on(progress: Progress, street: Street) -> Int {
+  var stars = 0
+  for number in 1..=last_house { stars += stars_at(progress, Address { street, number }) }
+  stars
+}
