@@ -57,6 +57,8 @@ pub fn Household.at(address: Address) -> Household {
   Household { surname, first_year, wallpaper_hue, names, looks: [a, b, c, d, e] }
 }
 
+pub fn Household.title(self) -> Text { "The {@surname}" }
+
 fn draw_look(edit rng: random.Rng, shade: Int, cut: Cut) -> Look {
   skin = Skin.all[shade + rng.below(2)]
   hair = pick(edit rng, if skin is :pale | :fair { Hair.all[..] } else { Hair.all[..3] })

@@ -10,3 +10,6 @@ small { color: var(--muted-foreground); }
 
 form { display: grid; grid-template-columns: minmax(0, 11rem) minmax(0, 8rem) auto; justify-content: start; align-items: end; gap: 6px 10px; max-width: none; }
 .mistake { grid-column: 1 / -1; color: var(--primary-text); font-weight: 600; }
+
+.played { display: grid; grid-template-columns: minmax(0, 1fr); gap: 8px; }
+.played [aria-current="true"] { font-weight: 700; }

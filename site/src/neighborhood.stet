@@ -1,7 +1,11 @@
 // The album's section for the neighbors, from which a house is opened.
+import fields { Fields }
+import extra/data_table
+import ./ending { Stars }
+import ./households { Household }
 import ./play
 import ./streets { Address, BadAddress, Street }
-import ./visits { next_house, stars_on }
+import ./visits { next_house, played_houses, stars_at, stars_on }
 
 pub view Neighborhood(on.visit: Address) {
   <section class="neighborhood" aria-label="The neighbors">
@@ -10,6 +14,7 @@ pub view Neighborhood(on.visit: Address) {
       for street in Street.all { <StreetSign street={street} on.visit={on.visit(value)}/> }
     </div>
     <AddressForm on.visit={on.visit(value)}/>
+    <PlayedHouses on.visit={on.visit(value)}/>
   </section>
 }
 
@@ -67,4 +72,44 @@ view AddressForm(on.visit: Address) {
     <button>"Open"</button>
     if @mistake is some(mistake) { <p class="mistake" role="alert">{mistake.sentence()}</p> }
   </form>
+}
+
+data Row is Fields { address: Address, label: Text, stars: Int }
+
+view PlayedHouses(on.visit: Address) {
+  live rows = played_houses(play.progress).map(address => {
+    Row { address, label: address.label(), stars: stars_at(play.progress, address) }
+  })
+
+  live columns = [
+    data_table.column("label", "House", sortable: false),
+    data_table.column("family", "Family", has_data: false),
+    data_table.column("stars", "Stars", searchable: false),
+  ]
+
+  live table = data_table.table(@rows, row => row.label, @columns)
+
+  if @rows.is_empty() {
+    <p class="muted">"The houses where you’ve made a move will be listed here."</p>
+  } else {
+    <div class="played">
+      <data_table.Search table={@table} label="Search your houses"/>
+      <data_table.Table table={@table} label="Your houses" cards={false}>
+        view cell(row, field) {
+          match field {
+            "label" => <button
+              class="link"
+              aria-current={row.address == play.chapter.address}
+              on.click={on.visit(row.address)}
+            >
+              {row.label}
+            </button>
+            "family" => "{Household.at(row.address).title()}"
+            else => <Stars count={row.stars}/>
+          }
+        }
+      </data_table.Table>
+      <data_table.Footer table={@table}/>
+    </div>
+  }
 }

@@ -128,3 +128,47 @@ test "a win offers a lower house that was skipped, and none once the street is w
   tab.click("Album")
   expect not tab.is_visible("Next house on Easy Street") and tab.count(css(".all-won")) == 1
 }
+
+fn listed_houses(tab: BrowserTab) -> List<Text> { tab.texts(css(".played td button")) }
+
+test "the album lists the houses where a move was made, in order, to open again" {
+  set_time_limit(120s)
+  tab = open_tab("/")
+  tab.click("Album")
+  expect tab.is_visible("The houses where you’ve made a move will be listed here.")
+  tab.click("Close")
+  for (number, years) in [(3, 4), (1, 4), (2, 1), (4, 0)] {
+    open_house(tab, number, "Easy Street")
+    follow_hints(tab, years)
+  }
+
+  tab.click("Album")
+  expect listed_houses(tab) == ["1 Easy Street", "2 Easy Street", "3 Easy Street"]
+  expect [1, 2, 3].map(row => tab.count(css(".played tr:nth-child({row}) .earned"))) == [3, 0, 3]
+  expect tab.is_visible(house_at(Address { street: :easy, number: 2 }).title)
+  tab.click("Next house on Easy Street")
+  expect address(tab) == ["2 Easy Street"] and tab.is_visible("Year 2 of 4")
+
+  // A house stays in the list when its move is taken back.
+  tab.click("Undo")
+  open_next_house(tab, "Middle Lane")
+  expect address(tab) == ["1 Middle Lane"] and tab.is_visible("Year 1 of 5")
+  tab.click("Album")
+  expect listed_houses(tab).size == 3
+  tab.click("3 Easy Street")
+  expect address(tab) == ["3 Easy Street"] and tab.count(css(".ending .earned")) == 3
+}
+
+test "with hundreds of houses, the list comes a page at a time, and can be searched" {
+  set_time_limit(120s)
+  tab = open_tab("/")
+  tab.store(:local, "hand-me-down-coats", json.encode(won_street(:steep)))
+  tab.resize(320, 700)
+  tab.click("Album")
+  expect listed_houses(tab) == List.filled_by(25, at => Text("{at + 1} Steep Hill"))
+  expect not tab.overflows_horizontally(css(".album"))
+  tab.type("Search your houses", "876")
+  expect becomes_true(1s, () => listed_houses(tab) == ["876 Steep Hill"])
+  tab.click("876 Steep Hill")
+  expect address(tab) == ["876 Steep Hill"]
+}

@@ -34,7 +34,7 @@ pub fn house_at(address: Address) -> Chapter {
   household = Household.at(address)
   family = draw_family(address, household, listing.draw)
   Chapter {
-    title: "The {household.surname}",
+    title: household.title(),
     blurb: blurb_of(family),
     par: listing.par,
     wallpaper_hue: household.wallpaper_hue,

@@ -1,4 +1,5 @@
 // The neighbors' streets, and the addresses on them.
+import fields { Fields }
 import ./words { listed }
 
 pub const last_house = 999
@@ -14,6 +15,8 @@ pub table Street | label: Str    | slug: Str     | years: Int | first_key: Int {
 }
 
 pub data Address { street: Street, number: HouseNumber }
+
+pub Address is Fields
 
 pub fn Address.label(self) -> Text { "{@number} {@street.label}" }
 

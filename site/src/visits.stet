@@ -1,7 +1,7 @@
 // How the player has got on with the neighbors.
 import ./chapters { stars_against }
 import ./neighbors { par_at }
-import ./progress { Progress }
+import ./progress { Progress, Record }
 import ./streets { Address, HouseNumber, Street, last_house }
 
 spec fn is_won(progress: Progress, street: Street, number: HouseNumber) -> Bool {
@@ -39,4 +39,19 @@ pub fn stars_on(progress: Progress, street: Street) -> Int {
   var stars = 0
   for number in 1..=last_house { stars += stars_at(progress, Address { street, number }) }
   stars
+}
+
+// The houses where a move has been made, even one that was taken back, street by street.
+pub fn played_houses(progress: Progress) -> List<Address> {
+  claim every address: Address {
+    result.has(address) == (progress.record_of(address.key()) != Record {})
+  }
+
+  var played = List<Address>()
+  for key, record in progress.records {
+    if Address.of_key(key) is some(address) and record != Record {} { played.push(address) }
+  }
+
+  played.sort_by(address => address.key())
+  played
 }
