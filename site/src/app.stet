@@ -9,6 +9,7 @@ import ./ending { StoryEnd }
 import ./game { Ending }
 import ./help { Help }
 import ./hint { Hint }
+import ./links { Doorplate, LinkFollower }
 import ./notice { Notice }
 import ./planner { Planner, Telling }
 import ./play
@@ -27,6 +28,7 @@ view Page() {
   >
     <TopBar/>
     if play.loss is some(loss) { <Notice loss={loss}/> }
+    <LinkFollower/>
     <main>
       <div class="stage">
         <div class="picture"><Picture key={play.chapter.key()}/></div>
@@ -131,7 +133,7 @@ view Goal() {
         "Bought {play.game.purchases} · par {play.chapter.par}"
       </span>
     </div>
-    if play.chapter.address is some(address) { <p class="address">{address.label()}</p> }
+    if play.chapter.address is some(address) { <Doorplate key={address.key()} address={address}/> }
     <p class="aim">
       "Keep everyone warm, and get Grandmother’s " <b>"red coat"</b>
       " onto {@family.name_of(youngest)} by {@family.first_year + @family.years() - 1}."

@@ -8,9 +8,13 @@ pub view Notice(loss: Loss) {
   text = notice_of(loss)
 
   if text.is_empty() { return }
+  <Alert on.dismiss={play.dismiss_loss()}>{text}</Alert>
+}
+
+pub view Alert(children: view(), on.dismiss) {
   <div class="notice alert warning" role="alert">
-    <p>{text}</p>
-    <button class="small" on.click={play.dismiss_loss()}>"Dismiss"</button>
+    <p>children()</p>
+    <button class="small" on.click={on.dismiss()}>"Dismiss"</button>
   </div>
 }
 

@@ -44,6 +44,20 @@ pub fn Address.read(street: Street, typed: Str) -> Address {
   Address { street, number: HouseNumber.of(number) else fail BadAddress.no_such_house(number) }
 }
 
+// A link has the address in its query, which any host of plain files will serve.
+pub fn Address.link_path(self) -> Text { "/?street={@street.slug}&house={@number}" }
+
+pub fn Address.read_link(street: Str, house: Str) -> Address {
+  claim if succeeds {
+    result.street.slug == street and house.trim().to_int() == result.number
+  }
+
+  Address.read(
+    Street.all.first_where(it => it.slug == street) else fail BadAddress.no_such_street,
+    house,
+  )
+}
+
 pub fn BadAddress.sentence(self) -> Text {
   match self {
     :no_such_street => "There’s no such street. The neighbors live on {listed(Street.all.map(it => Text(it.label)))}."

@@ -35,3 +35,13 @@ test "anything else is refused, with the reason" {
     each("2.5", "twelve", "1e2", "1 2", "99999999999999999999"),
   ) fails BadAddress.not_a_number
 }
+
+test "a link names the street and the house, and no other street is read" {
+  expect Street.all.map(street => Address { street, number: 12 }.link_path()) == [
+    "/?street=easy-street&house=12",
+    "/?street=middle-lane&house=12",
+    "/?street=steep-hill&house=12",
+  ]
+  expect Address.read_link("middle-lane", "12").label() == "12 Middle Lane"
+  expect Address.read_link(each("", "easy", "elm-street"), "12") fails BadAddress.no_such_street
+}

@@ -1,0 +1,100 @@
+import test_tabs { BrowserTab, becomes_true, css, open_tab }
+import ./steps {
+  address, album_stars, buy_for_ada, follow_hints, open_chapter, open_house, win_the_hartleys,
+}
+
+with test_tabs
+
+const key = "hand-me-down-coats"
+
+test "a copied link opens the same family for anyone, with their own progress" {
+  set_time_limit(120s)
+  tab = open_tab("/")
+  open_house(tab, 999, "Steep Hill")
+  unplayed = tab.screen()
+  follow_hints(tab, 2)
+  tab.click("Copy link")
+  expect becomes_true(1s, () => tab.is_visible("Copied."))
+  link = tab.copied() else panic("nothing was copied")
+  path = "/?street=steep-hill&house=999"
+  expect link.split('/').list() is ["http:" | "https:", "", _, _] and link.ends_with(path)
+
+  visitor = open_tab("/", browser: "another")
+  open_house(visitor, 998, "Steep Hill")
+  follow_hints(visitor, 1)
+  open_house(visitor, 999, "Easy Street")
+  visitor.visit(path)
+  expect visitor.is_visible("Year 1 of 6") and visitor.screen() == unplayed
+
+  open_house(tab, 1, "Steep Hill")
+  expect not tab.is_visible("Copied.")
+  tab.visit(path)
+  expect address(tab) == ["999 Steep Hill"] and tab.is_visible("Year 3 of 6")
+}
+
+test "a link costs no other story, and a reload stays with the family that was being played" {
+  set_time_limit(120s)
+  tab = open_tab("/")
+  win_the_hartleys(tab)
+  tab.visit("/?street=middle-lane&house=7")
+  follow_hints(tab, 2)
+  tab.click("Undo")
+  tab.reload()
+  expect address(tab) == ["7 Middle Lane"]
+  open_chapter(tab, "The Hartleys")
+  tab.reload()
+  expect tab.is_visible("Pip has the red coat!") and album_stars(tab) == ["3 of 24 stars"]
+
+  open_house(tab, 7, "Middle Lane")
+  expect tab.is_visible("Year 2 of 5")
+  tab.click("Redo")
+  expect tab.is_visible("Year 3 of 5")
+  open_house(tab, 7, "Easy Street")
+  expect tab.is_visible("Year 1 of 4") and tab.is_disabled("Redo")
+}
+
+test "a link to an address that doesn't exist gets a sentence, and changes nothing" {
+  (query, sentence) = each(
+    (
+      "street=elm-street&house=7",
+      "There’s no such street. The neighbors live on Easy Street, Middle Lane and Steep Hill.",
+    ),
+    (
+      "house=7",
+      "There’s no such street. The neighbors live on Easy Street, Middle Lane and Steep Hill.",
+    ),
+    ("street=steep-hill", "The address needs a house number, from 1 to 999."),
+    ("street=steep-hill&house=1000", "There’s no house 1000. They’re numbered from 1 to 999."),
+    (
+      "street=steep-hill&house=%ff",
+      "A house number is a whole number from 1 to 999, written in digits.",
+    ),
+  )
+
+  tab = open_tab("/")
+  buy_for_ada(tab)
+  saved = tab.stored(:local, key)
+  tab.visit("/?{query}")
+  expect tab.texts(css(".notice p")) == ["That link doesn’t lead to a house. {sentence}"]
+  expect tab.is_visible("Autumn 1952") and tab.stored(:local, key) == saved
+  tab.click("Dismiss")
+  expect tab.count(css(".notice")) == 0
+}
+
+test "a link that's opened in a new tab takes the first tab along, and keeps its move" {
+  first = open_tab("/")
+  buy_for_ada(first)
+  second = open_tab("/?street=easy-street&house=12")
+  expect becomes_true(1s, () => address(first) == ["12 Easy Street"])
+  open_chapter(second, "The Hartleys")
+  expect second.is_visible("Autumn 1952")
+}
+
+test "a link that's opened over a damaged save keeps the sound stories, and the notice" {
+  tab = open_tab("/")
+  tab.store(:local, key, `{"records":[[1951,{"moves":[],"best":1}],[1958,7]]}`, is_heard: false)
+  tab.visit("/?street=easy-street&house=12")
+  expect address(tab) == ["12 Easy Street"] and album_stars(tab) == ["3 of 24 stars"]
+  expect tab.texts(css(".notice p"))
+    == ["The saved story of the Okafors couldn’t be read, so it starts afresh."]
+}
