@@ -2,6 +2,7 @@
 import ./chapters { chapters }
 import ./play
 import ./salvage { Loss }
+import ./streets { Address }
 import ./words { listed }
 
 pub view Notice(loss: Loss) {
@@ -20,21 +21,28 @@ pub view Alert(children: view(), on.dismiss) {
 
 // It's empty if all that was lost is which chapter was open.
 fn notice_of(loss: Loss) -> Text {
-  :stories(years) = loss else return "The saved album couldn’t be read, so it starts empty."
-  families =
-    chapters.filter(it => years.has(it.family.first_year)).map(it => it.title_in_sentence())
-  var sentences = List<Text>()
-  if families.size == 1 {
-    sentences.push("The saved story of {families[0]} couldn’t be read, so it starts afresh.")
-  } else if families.size > 1 {
-    sentences.push(
-      "The saved stories of {listed(families)} couldn’t be read, so they start afresh."
-    )
+  :stories(keys) = loss else return "The saved album couldn’t be read, so it starts empty."
+  families = chapters.filter(it => keys.has(it.key())).map(it => it.title_in_sentence())
+  var houses = List<Text>()
+  for address in Set.of(keys.filter_map(key => Address.of_key(try key)).sorted_by(it => it.key())) {
+    houses.push(address.label())
   }
 
-  if years.any(year => chapters.all(it => it.family.first_year != year)) {
+  names = families + houses
+  var sentences = List<Text>()
+  if names.size == 1 {
+    sentences.push("The saved story of {names[0]} couldn’t be read, so it starts afresh.")
+  } else if names.size > 1 {
+    sentences.push("The saved stories of {listed(names)} couldn’t be read, so they start afresh.")
+  }
+
+  if not keys.all(key => key is some(it) and is_known(it)) {
     sentences.push("A saved story couldn’t be read, and there’s no telling whose it was.")
   }
 
   sentences.join(" ")
+}
+
+fn is_known(key: Int) -> Bool {
+  Address.of_key(key) is not none or chapters.any(it => it.key() == key)
 }

@@ -4,7 +4,10 @@ import test_tabs { BrowserTab, becomes_true, css, open_blank_tab, open_tab, wait
 import ./chapters { chapters }
 import ./game { Game }
 import ./solver { cheapest_win }
-import ./steps { album_stars, bring_down_for_bert, open_chapter }
+import ./steps {
+  address, album_stars, bring_down_for_bert, follow_hints, open_chapter, open_next_house,
+  street_stars, win_the_hartleys,
+}
 
 with test_tabs
 
@@ -112,6 +115,38 @@ test "what's left of a damaged save can be played when the browser won't save" {
   tab.click("Undo")
   tab.click("Undo")
   expect tab.is_visible("Autumn 1951") and album_stars(tab) == ["3 of 24 stars"]
+}
+
+test "a damaged house starts afresh alone, and the notice names its address" {
+  set_time_limit(120s)
+  tab = open_tab("/")
+  win_the_hartleys(tab)
+  for _ in 0..2 {
+    open_next_house(tab, "Easy Street")
+    follow_hints(tab, 4)
+  }
+
+  expect street_stars(tab)[0] == "6 stars"
+  saved = tab.stored(:local, key) else panic("nothing was saved")
+  damaged = saved.replace(`[1000002,{"moves":[{"`, `[1000002,{"moves":[{"un`)
+  tab.store(:local, key, damaged, is_heard: false)
+  tab.reload()
+  expect notices(tab) == ["The saved story of 2 Easy Street couldn’t be read, so it starts afresh."]
+  expect street_stars(tab)[0] == "3 stars" and album_stars(tab) == ["3 of 24 stars"]
+  open_next_house(tab, "Easy Street")
+  expect address(tab) == ["2 Easy Street"] and tab.is_visible("Year 1 of 4")
+  expect tab.stored(:local, "{key}.unread") == damaged
+}
+
+test "the notice names each house once, after the chapters, and no house that doesn't exist" {
+  tab = open_with(
+    `{"open_year":1001000,"records":[[3000001,7],[1000010,{}],[1000010,{}],[1000009,7],[1958,7],[1001000,7],[2000001,{"best":2}]]}`
+  )
+  expect tab.is_visible("Autumn 1951") and street_stars(tab) == ["0 stars", "3 stars", "0 stars"]
+  expect notices(tab) == [
+    "The saved stories of the Okafors, 9 Easy Street, 10 Easy Street and 1 Steep Hill couldn’t be read, so they start afresh. "
+      + "A saved story couldn’t be read, and there’s no telling whose it was.",
+  ]
 }
 
 // What a save has for one chapter. In each pattern, MOVES stands for two years of good moves.
