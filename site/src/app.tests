@@ -137,7 +137,7 @@ test "the rules open over the game, which takes no keys meanwhile" {
   tab = open_tab("/")
   buy_for_ada(tab)
   tab.press("?")
-  expect tab.is_visible("Hand-me-downs")
+  expect tab.is_visible("Hand-me-downs") and tab.is_visible("The neighbors")
   tab.press("u")
   tab.press("escape")
   expect not tab.is_visible("Hand-me-downs") and tab.is_visible("Autumn 1952")

@@ -4,6 +4,7 @@ import widgets/shortcuts
 import ./coats { full_winters, max_room }
 import ./commands { commands_for }
 import ./play
+import ./streets { last_house }
 
 pub view Help(on.close) {
   <dialog.Dialog class="help" aria-label="How to play" on.close={on.close()}>
@@ -33,7 +34,18 @@ pub view Help(on.close) {
       <Topic title="Strong opinions">
         "Cousins take a coat that’s their size or up to {max_room} sizes bigger, and has no holes. "
         "Each has colors that they never wear, and one that they love. They won’t give up a coat in "
-        "that color while it keeps them warm."
+        "that color while it keeps them warm. Once you choose a color or an attic coat, those who’d "
+        "refuse it are struck out."
+      </Topic>
+      <Topic title="The neighbors">
+        "The red coat goes on loan to three streets, with a different puzzle in each of houses 1 to "
+        "{last_house}. Easy Street is the gentlest, Middle Lane is harder, and on Steep Hill few first "
+        "moves can win. Every house can be won, and keeps its own years and stars."
+      </Topic>
+      <Topic title="Finding a house">
+        "In the Album, choose a street and type a number, or press Next house for the lowest that you "
+        "haven’t won. An address has the same family for everyone, so Copy link shares the puzzle, "
+        "but not your moves."
       </Topic>
     </div>
     <details class="wide-only">
