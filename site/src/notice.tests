@@ -135,6 +135,7 @@ test "a damaged house starts afresh alone, and the notice names its address" {
   expect street_stars(tab)[0] == "3 stars" and album_stars(tab) == ["3 of 24 stars"]
   open_next_house(tab, "Easy Street")
   expect address(tab) == ["2 Easy Street"] and tab.is_visible("Year 1 of 4")
+  follow_hints(tab, 1)
   expect tab.stored(:local, "{key}.unread") == damaged
 }
 
