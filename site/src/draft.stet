@@ -71,8 +71,8 @@ pub fn Draft.coat(self) -> CoatId? {
 pub fn Draft.is_refused_by(self, family: Family, game: Game, rank: Rank) -> Bool {
   spec is_coat_chosen =
     (@kind == :buy and @color is not none) or (@kind == :attic and @from_attic is not none)
-  claim result
-    == (is_coat_chosen and Draft { ..self, cousin: rank }.forecast(family, game) is :refused(_))
+  spec offer = Draft { ..self, cousin: rank }.move(family, game.turn)
+  claim result == (is_coat_chosen and offer is some(move) and not game.allows(family, move))
 
   if @kind == :patch or (@kind == :buy and @color is none) { return false }
   move = Draft { ..self, cousin: rank }.move(family, game.turn) else return false

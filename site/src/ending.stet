@@ -55,7 +55,9 @@ view Victory() {
 
 view NextHouse(street: Street) {
   if next_house(play.progress, street) is some(next) {
-    <button class="primary" autofocus on.click={play.visit(next)}>"Next house: {next.label()}"</button>
+    <button class="primary" autofocus on.click={play.visit(next)}>
+      "Next house: {next.label()}"
+    </button>
   } else {
     <p>"Every house on {street.label} has had its turn with the red coat."</p>
   }

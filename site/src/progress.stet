@@ -14,9 +14,7 @@ pub data Progress { open_key: Int? = none, records: Map<Int, Record> = Map() }
 pub Record is Json
 pub Progress is Json { open_key as "open_year" }
 
-pub fn Progress.record_of(self, key: Int) -> Record {
-  @records.get(key) else Record {}
-}
+pub fn Progress.record_of(self, key: Int) -> Record { @records.get(key) else Record {} }
 
 // Replaces a chapter's history, unless the save is no longer the one that the player has `seen`.
 // `won_with` is the number of purchases, if the moves that stand win.

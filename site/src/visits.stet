@@ -49,6 +49,11 @@ pub fn played_houses(progress: Progress) -> List<Address> {
 
   var played = List<Address>()
   for key, record in progress.records {
+    invariant every address: Address {
+      played.has(address)
+        == (not _rest.has(address.key()) and progress.record_of(address.key()) != Record {})
+    }
+
     if Address.of_key(key) is some(address) and record != Record {} { played.push(address) }
   }
 
