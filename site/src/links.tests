@@ -1,3 +1,4 @@
+import random
 import test_tabs { BrowserTab, becomes_true, css, open_tab }
 import ./steps {
   address, album_stars, buy_for_ada, follow_hints, open_chapter, open_house, win_the_hartleys,
@@ -97,4 +98,69 @@ test "a link that's opened over a damaged save keeps the sound stories, and the 
   expect address(tab) == ["12 Easy Street"] and album_stars(tab) == ["3 of 24 stars"]
   expect tab.texts(css(".notice p"))
     == ["The saved story of the Okafors couldn’t be read, so it starts afresh."]
+}
+
+// The stories differ in length, and the houses share a number or a street.
+table Place | query: Str                    | years: Int {
+  hartleys  | ""                            | 3
+  easy_7    | "?street=easy-street&house=7" | 4
+  steep_7   | "?street=steep-hill&house=7"  | 6
+  steep_8   | "?street=steep-hill&house=8"  | 6
+}
+
+type Step = go_to(Place) | bad_link | play | undo | redo | reload
+
+// The model counts the years that stand and that are kept in each story. No house can be won in
+// two, and nor can the Hartleys.
+test "whatever is done in one story, each of the others stays as it was left" {
+  set_time_limit(4m)
+  var rng = random.new(each(0..4))
+  choices = Place.all.map(place => Step.go_to(place))
+    + [:bad_link, :play, :play, :play, :undo, :undo, :redo, :reload]
+  steps = List.filled_by(40, _ => choices[rng.below(choices.size)])
+
+  tab = open_tab("/")
+  var here = Place.hartleys, standing = [0; 4], kept = [0; 4]
+  for step in steps + Place.all.map(place => Step.go_to(place)) {
+    at = Int(here)
+    match step {
+      :go_to(place) => {
+        if place == :hartleys {
+          open_chapter(tab, "The Hartleys")
+        } else {
+          tab.visit("/{place.query}")
+        }
+
+        here = place
+      }
+      :bad_link => tab.visit("/?street=easy-street&house=0")
+      :reload => tab.reload()
+      :play => if standing[at] < 2 {
+        for letter in ["h", "w", "w"] { tab.press(letter) }
+        (standing[at], kept[at]) = (standing[at] + 1, max(0, kept[at] - 1))
+      }
+      :undo => {
+        tab.press("u")
+        if standing[at] > 0 { (standing[at], kept[at]) = (standing[at] - 1, kept[at] + 1) }
+      }
+      :redo => {
+        tab.press("r")
+        if kept[at] > 0 { (standing[at], kept[at]) = (standing[at] + 1, kept[at] - 1) }
+      }
+    }
+
+    expect tab.is_visible("Year {standing[Int(here)] + 1} of {here.years}")
+    expect tab.is_disabled("Redo") == (kept[Int(here)] == 0)
+  }
+}
+
+test "the page goes between a late year of a long house and a short chapter" {
+  set_time_limit(120s)
+  tab = open_tab("/?street=steep-hill&house=7")
+  follow_hints(tab, 4)
+  open_chapter(tab, "The Hartleys")
+  expect tab.is_visible("Year 1 of 3")
+  open_house(tab, 7, "Steep Hill")
+  tab.resize(390, 800)
+  expect tab.is_visible("Year 5 of 6") and tab.count(css(".grows")) == 5
 }
