@@ -6,8 +6,8 @@ get Grandmother's red coat onto the youngest with as few purchases as you can.
 
 Each year, choose **Buy**, **Patch** or **Attic**, and pick a cousin or a coat. Arrows on the
 portrait show the whole chain before you let winter come. **Undo** and **Redo** are free, **Hint**
-asks Grandmother, and the **Album** has eight families, whose progress is kept in your browser. `?`
-shows the rules and the keys.
+asks Grandmother, and the **Album** has eight families and three streets of neighbors, whose
+progress is kept in your browser. `?` shows the rules and the keys.
 
     stet run --watch    # serves it at http://127.0.0.1:8080, with Node 22.15 or later
     stet test           # runs the tests, a few of which need Chromium
@@ -48,10 +48,10 @@ the save can be taken apart into chapters.
 - The notice stays until it's dismissed. The next move, or opening another chapter, saves what was
   kept and sets the damaged text aside under "hand-me-down-coats.unread". Later visits have no
   notice.
-- Stories go by their family's first year. If that can't be read, the notice says that there's no
-  telling whose story it was. If two stories have the same year, that family starts afresh, since
-  choosing one would be a guess. If all that's unreadable is which chapter was open, the first one
-  opens, with no notice.
+- Stories go by their family's first year, or a house's by its address. If that can't be read, the
+  notice says that there's no telling whose story it was. If two stories have the same year or
+  address, that family starts afresh, since choosing one would be a guess. If all that's unreadable
+  is which chapter was open, the first one opens, with no notice.
 - A field that the page doesn't know is skipped, since a later version may have written it. It's
   only damage if the list of chapters or of moves is missing too, as when its name is misspelled.
 - A move that can be read but that the rules refuse isn't damage. The story stops before it.
@@ -81,23 +81,28 @@ favorite. There's one red coat, and the youngest loves red.
 **Getting there.** In the Album, choose a street and type a number, or press "Next house" for that
 street's lowest house that hasn't been won. A win offers the same, unless the whole street is won.
 
-- "Copy link" gives a link that opens the house, with the visitor's own progress.
-- An address that doesn't exist, typed or linked, gets a sentence and changes nothing.
-- A reload stays with the family that was being played, even after a link to another.
+- "Copy link" gives a link such as `/?street=easy-street&house=12`, which opens the house with the
+  visitor's own progress. Like opening it from the Album, that takes the browser's other tabs along.
+- An address that doesn't exist, typed or linked, gets a sentence and changes nothing. A link's
+  sentence stays until it's dismissed. " 007 " is house 7.
+- A reload stays with the family that was being played, since a link is taken out of the address bar
+  once it has been followed.
 
 **Playing.** A house is played and saved as a chapter is, and all of "Years and stars" goes for it.
 
 - A house's story goes by its address, so families may share a surname or a first year. The notice
   of a damaged save names a house by its address.
-- The Album lists the houses where a move has been made, with their stars. Each street totals its
-  own, and "of 24 stars" counts only the chapters.
+- The Album lists the houses where a move has been made, even if it was taken back, with their
+  stars. They come 25 to a page, and can be searched by address. Each street totals its own stars,
+  and "of 24 stars" counts only the chapters.
 
 ## Reading a family
 
 - Where the cards are below the move, as on a phone, each "For" button has its cousin's size this
-  year and next, and their loved and hated colors.
+  year and next, and their loved and hated colors. The last year has no next size.
 - Once a color or an attic coat is chosen, the cousins who'd refuse it are marked, by more than
-  color alone. Choosing one still gives the reason.
+  color alone. Choosing one still gives the reason. Nobody is marked for the color that's filled in
+  until one is chosen, since that changes with the cousin.
 - A coat is "patched to last 6 winters", however many it had left.
 
 ## Where the brief was silent
@@ -148,12 +153,25 @@ These hold for any family and any coats, and not only the eight in the album.
 - Going back to a year keeps every move from there on, in order, ahead of those that were kept
   already. Playing the earliest kept move keeps the rest, and any other move drops them. So going
   back and then redoing as many years gives the same moves, both standing and kept.
-- Saving moves, standing and kept, changes only their chapter, and never makes its best score worse.
-  It's done exactly when the save is still the one that the player was looking at.
+- Saving moves, standing and kept, changes only their chapter or house, and never makes its best
+  score worse. It's done exactly when the save is still the one that the player was looking at.
 - Once a damaged save has been taken apart, each story that could be read, and is the only one for
-  its year, is kept as it is. Exactly the others are reported as lost, and nothing is kept in their
-  place. Taking it apart and reading each story are only tested.
+  its year or address, is kept as it is. Exactly the others are reported as lost, and nothing is
+  kept in their place. Taking it apart and reading each story are only tested.
 - A score at par earns three stars, one more earns two, and any higher one earns one.
+- Once a color or an attic coat is chosen, a cousin counts as refusing it exactly when the rules
+  would refuse that move for them. Until then, nobody does.
+
+**The neighbors.** The houses' puzzles aren't proved, but every one of them is tested (see below).
+
+- No two addresses are saved under the same key. That no chapter shares one is only tested.
+- A typed number is accepted exactly when it's a whole number from 1 to 999, and gives that house. A
+  link that's accepted gives the street and the number that it names.
+- The next house is the street's lowest with no saved win, and there's none exactly when all have
+  one.
+- A house's stars follow from its best score and the par that it's opened with, and it has none
+  until it's won. Adding up a street's is only tested.
+- The houses to list are exactly those that have a move, a kept move or a score saved.
 
 **Hints.** "Any way to win" means any list of moves that `Game.play` accepts and that ends in a win.
 
@@ -176,10 +194,10 @@ These hold for any family and any coats, and not only the eight in the album.
 
 **Where the proofs stop.** They're about calls that return, so they don't rule out a panic, such as
 from a growth chart that's shorter than the eldest's, or say how long a hint takes. They say nothing
-about the figures in `chapters`, the views, or how `play` joins the parts together. That includes
-which move the player's choices or Redo make, which year a button goes back to, and which moves and
-score are handed over to be saved. A browser has no lock on its storage, so if two tabs save within
-milliseconds, one save may be lost.
+about the figures in `chapters` or the directory, the views, or how `play` joins the parts together.
+That includes which move the player's choices or Redo make, which year a button goes back to, which
+moves and score are handed over to be saved, and that opening a story saves nothing else. A browser
+has no lock on its storage, so if two tabs save within milliseconds, one save may be lost.
 
 ## What's only tested
 
@@ -188,6 +206,11 @@ milliseconds, one save may be lost.
   every position that the eight chapters can reach. So no legal move or search panics in any of
   those.
 - That the chapters' growth charts cover their stories, and that each has one red coat.
+- That each of the 2,997 houses can be won at its par and no lower, can't be won early, fits its
+  street's row of the table, keeps the rules for families, and has a puzzle of its own. Every house
+  is checked, by the proved solver, and nine by the search with no shortcuts too.
+- That an address always gives the same family. A test holds a fingerprint of them all.
+- That playing, links and reloads leave the other stories as they were, in random sessions.
 - That the page shows the scene of the game as it stands, or a frame of its latest year; that a hint
   is never left over from another position; and that a win that's played is recorded by the time it
   shows. These are the four `tested claim`s in `play`, which page tests check after each event.
@@ -197,7 +220,8 @@ milliseconds, one save may be lost.
 - That a damaged save is taken apart rightly, that the notice names the right families, and that the
   damaged text is set aside. Saves are drawn with any of the chapters damaged, in several ways.
 - All else that the page shows and saves: the sentences, the arrows, the growth charts, the buttons
-  that go back and redo, the keys, reloading, two tabs and a phone's width.
+  that go back and redo, the marks and facts on the "For" buttons, the Album's list, the keys,
+  reloading, two tabs and a phone's width.
 
 Random games are also compared with a separate, plain model of the rules, in case a claim and the
 code share a mistake.
@@ -210,8 +234,16 @@ drawn. `play` holds the page's state, which is mostly a list of moves that `stor
 `history` has the rules for going back and redoing, `progress` is what's saved, and `salvage` keeps
 what it can of a damaged save. `portrait` and `planner` are the main views.
 
-The page uses Stet's look, icons, dialog, tabs and shortcuts. It leaves out extra/undo, since the
-saved lists of moves are already the history, and have to outlast a reload. It leaves out
-extra/data_table, since the growth charts are drawings and nothing is sorted or filtered, and toasts
-and tooltips, since every message has a fixed place that a touch screen can see too. The notice of a
-damaged save is the look's alert, since a toast that stays would cover the move's button on a phone.
+`streets` has the addresses. `households` and `puzzles` draw a family from one, and `neighbors`
+makes it a chapter. About one draw in a hundred suits its street, so directory.txt says which draw
+each house has, and its par. tools/survey prints that file, in a few minutes once it's built with
+`stet build tools/survey/main.stet`. It only takes puzzles with at most 2,000 positions, which keeps
+hints quick. **Changing the draws or the directory changes the houses,** under people's links and
+saves. `visits` works out the next house and the stars, `neighborhood` is their part of the Album,
+and `links` copies and follows links.
+
+The page uses Stet's look, icons, dialog, tabs, shortcuts and extra/data_table. It leaves out
+extra/undo, since the saved lists of moves are already the history, and have to outlast a reload. It
+leaves out toasts and tooltips, since every message has a fixed place that a touch screen can see
+too. The notices of a damaged save and a bad link are the look's alert, since a toast that stays
+would cover the move's button on a phone.
