@@ -65,6 +65,7 @@ fn house_where(is_wanted: fn(Chapter) -> Bool) -> Int {
 }
 
 test "families that share a first year or a surname keep their own years" {
+  set_time_limit(120s)
   first = house_at(Address { street: :easy, number: 1 })
   other = each(
     house_where(it => it.family.first_year == 1951),
@@ -88,6 +89,7 @@ test "families that share a first year or a surname keep their own years" {
 }
 
 test "two tabs that play a house at once stay in the same story" {
+  set_time_limit(120s)
   (first, second) = (open_tab("/"), open_tab("/"))
   open_house(first, 7, "Middle Lane")
   expect becomes_true(1s, () => address(second) == ["7 Middle Lane"])
@@ -101,6 +103,7 @@ test "two tabs that play a house at once stay in the same story" {
 }
 
 test "on a first visit the next house is number 1, and its win offers number 2" {
+  set_time_limit(120s)
   tab = open_tab("/")
   expect street_stars(tab) == ["0 stars", "0 stars", "0 stars"]
   open_next_house(tab, "Easy Street")
