@@ -92,9 +92,32 @@ street's lowest house that hasn't been won. A win offers the same, unless the wh
 
 - A house's story goes by its address, so families may share a surname or a first year. The notice
   of a damaged save names a house by its address.
-- The Album lists the houses where a move has been made, even if it was taken back, with their
-  stars. They come 25 to a page, and can be searched by address. Each street totals its own stars,
-  and "of 24 stars" counts only the chapters.
+- The Album lists the houses where a move has been made, even if it was taken back, or whose stars
+  were carried over, with their stars. They come 25 to a page, and can be searched by address. Each
+  street totals its own stars, and "of 24 stars" counts only the chapters.
+
+## Carrying stars
+
+"Copy my stars", in the Album, copies a link that brings them to another browser. It's disabled
+until a chapter or a house has a star. These must always hold:
+
+- Every star that the player had when they copied the link arrives, at the same chapter or house.
+- A link that's cut short, wherever the cut falls, changes nothing.
+- The link has at most 2,000 characters, and carries no moves.
+
+**A link never takes a star away.** The ticket says that it gives each story "the stars that it had
+when the link was copied", but no link may cost a story its stars (see "The neighbors"). So each
+chapter and house keeps the higher of its own stars and the link's. An old link is harmless, and a
+link each way leaves two browsers with the same stars.
+
+- Opening it changes no story's years, standing or kept, and the family that was open stays open.
+  The link leaves the address bar, whether or not it could be read.
+- Carried stars count like any others, and are copied on with the rest. A better win raises them.
+- The notice says "Your stars have been carried over.", even if none was new. If they're cut short
+  or garbled, it says "That link’s stars couldn’t be read. Copy it again." Either stays until it's
+  dismissed. A link that's cut before the end of `/?stars` is an ordinary visit, with no notice.
+- A tab that hasn't yet heard of another's win still copies its stars, and never saves over them.
+- Over a damaged save, a link that brings a star saves what was kept, as a move does.
 
 ## Reading a family
 
