@@ -50,7 +50,7 @@ pub view Album(on.close) {
 }
 
 fn stars_in(chapter: Chapter, progress: Progress) -> Int {
-  chapter.stars_for(progress.record_of(chapter.key()).best else return 0)
+  progress.stars_of(chapter.key(), chapter.par)
 }
 
 // The cousins in their first year, standing closer together than they do in the portrait.

@@ -1,10 +1,11 @@
 // What's kept in the browser between visits.
 import json { Json }
+import ./chapters { stars_against }
 import ./game { Move }
 import ./history { History }
 
 // `moves` and `kept` are the chapter's History, and `best` is the fewest purchases with which it
-// has been won.
+// has been won. A win that a link carried over counts as the fewest that would earn its stars.
 pub data Record { moves: List<Move> = [], kept: List<Move> = [], best: Size? = none }
 
 // Stories go by `Chapter.key`. The houses are in the same list as the chapters, so a tab that still
@@ -15,6 +16,28 @@ pub Record is Json
 pub Progress is Json { open_key as "open_year" }
 
 pub fn Progress.record_of(self, key: Int) -> Record { @records.get(key) else Record {} }
+
+pub fn Progress.stars_of(self, key: Int, par: Int) -> Int {
+  claim result == match @record_of(key).best {
+    some(best) => if best <= par { 3 } else if best == par + 1 { 2 } else { 1 }
+    none => 0
+  }
+
+  stars_against(par, @record_of(key).best else return 0)
+}
+
+// Gives a story that many stars, unless it has as many already.
+pub fn Progress.raise_stars(edit self, key: Int, par: Size, stars: Int) {
+  require 0 <= stars <= 3
+  claim @stars_of(key, par) == max((old self).stars_of(key, par), stars)
+  claim @record_of(key) == Record { ..(old self).record_of(key), best: @record_of(key).best }
+  claim @open_key == old @open_key
+  claim every other: Int {
+    other == key or @record_of(other) == (old self).record_of(other)
+  }
+
+  if stars > @stars_of(key, par) { @records.get_or_insert(key, Record {}).best = par + 3 - stars }
+}
 
 // Replaces a chapter's history, unless the save is no longer the one that the player has `seen`.
 // `won_with` is the number of purchases, if the moves that stand win.

@@ -1,5 +1,4 @@
 // How the player has got on with the neighbors.
-import ./chapters { stars_against }
 import ./neighbors { par_at }
 import ./progress { Progress, Record }
 import ./streets { Address, HouseNumber, Street, last_house }
@@ -32,7 +31,7 @@ pub fn stars_at(progress: Progress, address: Address) -> Int {
     none => result == 0
   }
 
-  stars_against(par_at(address), progress.record_of(address.key()).best else return 0)
+  progress.stars_of(address.key(), par_at(address))
 }
 
 pub fn stars_on(progress: Progress, street: Street) -> Int {
@@ -41,7 +40,8 @@ pub fn stars_on(progress: Progress, street: Street) -> Int {
   stars
 }
 
-// The houses where a move has been made, even one that was taken back, street by street.
+// The houses that have stars, or where a move has been made, even one that was taken back, street
+// by street.
 pub fn played_houses(progress: Progress) -> List<Address> {
   claim every address: Address {
     result.has(address) == (progress.record_of(address.key()) != Record {})
