@@ -79,3 +79,33 @@ test "only a win in a chapter or a house is a star" {
   progress.records[key] = Record { moves: [:patch(0)], best }
   expect Tally.of(progress).has_a_star() == has_a_star
 }
+
+test "a code reads back as its tally" {
+  tally = Tally.of(each(Progress {}, all_won(), drawn_progress(1), drawn_progress(2)))
+  expect Tally.read(tally.code()) == tally and tally.link_path().size == 1520
+}
+
+test "a code that's cut anywhere, added to, or changed in any one place can't be read" {
+  code = Tally.of(each(Progress {}, all_won(), drawn_progress(1))).code()
+  for at in 0..code.size {
+    expect Tally.read(code[..at]) is none and Tally.read(code[at + 1..]) is none
+    for other in ["0", "f", "g", "é"] {
+      garbled = "{code[..at]}{other}{code[at + 1..]}"
+      expect garbled == code or Tally.read(garbled) is none
+    }
+  }
+
+  expect Tally.read("{code}00") is none
+}
+
+// The code was worked out separately, with zlib's CRC-32. People's links have this format.
+test "a link's format doesn't change" {
+  var progress = Progress {}
+  for (key, over_par) in [(1951, 1), (2014, 2), (1_000_001, 0), (1_000_002, 1), (2_000_001, 5)] {
+    progress.records[key] = Record { best: all_won().record_of(key).best.map(it => it + over_par) }
+  }
+
+  progress.records[3_000_999] = all_won().record_of(3_000_999)
+  expect Tally.of(progress).link_path()
+    == "/?stars=02400b{"00".repeat(248)}40{"00".repeat(499)}0375fe86fe"
+}
