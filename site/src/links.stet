@@ -1,22 +1,41 @@
-// Links to a house: copying one, and following the one that the page was opened with.
+// Links to a house, or with a player's stars: copying one, and following the one that the page was
+// opened with.
 import browser
 import icons { Icon }
 import router
 import ./notice { Alert }
 import ./play
 import ./streets { Address, BadAddress }
+import ./tally { Tally }
 
 // The link is then taken out of the address bar, or a reload would come back to its house.
 pub view LinkFollower() {
   var mistake: BadAddress? = none
+  var are_stars_carried: Bool? = none
 
   task follow {
     restart on router.url
 
-    (street, house) = (router.query("street"), router.query("house"))
-    if street is none and house is none { return }
-    play.visit(Address.read_link(street else "", house else "")) catch reason { @mistake = reason }
+    (street, house, stars) = (router.query("street"), router.query("house"), router.query("stars"))
+    if street is none and house is none and stars is none { return }
+    if street is not none or house is not none {
+      play.visit(Address.read_link(street else "", house else "")) catch reason {
+        @mistake = reason
+      }
+    }
+
+    if stars is some(code) { @are_stars_carried = play.carry_over(code) }
     router.replace("/")
+  }
+
+  if @are_stars_carried is some(are_carried) {
+    <Alert is_good_news={are_carried} on.dismiss={@are_stars_carried = none}>
+      if are_carried {
+        "Your stars have been carried over."
+      } else {
+        "That link’s stars couldn’t be read. Copy it again."
+      }
+    </Alert>
   }
 
   if @mistake is some(mistake) {

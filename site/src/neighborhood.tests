@@ -1,10 +1,10 @@
 import json
-import test_tabs { BrowserTab, becomes_true, css, open_tab }
+import test_tabs { becomes_true, css, open_tab }
 import ./chapters { Chapter }
 import ./neighbors { house_at }
 import ./steps {
-  address, album_stars, buy_for_ada, follow_hints, open_chapter, open_house, open_next_house,
-  street_stars, win_the_hartleys, worn,
+  address, album_stars, buy_for_ada, follow_hints, listed_houses, open_chapter, open_house,
+  open_next_house, street_stars, win_the_hartleys, worn,
 }
 import ./visits { won_street }
 
@@ -131,8 +131,6 @@ test "a win offers a lower house that was skipped, and none once the street is w
   tab.click("Album")
   expect not tab.is_visible("Next house on Easy Street") and tab.count(css(".all-won")) == 1
 }
-
-fn listed_houses(tab: BrowserTab) -> List<Text> { tab.texts(css(".played td button")) }
 
 test "the album lists the houses where a move was made, in order, to open again" {
   set_time_limit(120s)

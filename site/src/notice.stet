@@ -12,8 +12,8 @@ pub view Notice(loss: Loss) {
   <Alert on.dismiss={play.dismiss_loss()}>{text}</Alert>
 }
 
-pub view Alert(children: view(), on.dismiss) {
-  <div class="notice alert warning" role="alert">
+pub view Alert(children: view(), is_good_news: Bool = false, on.dismiss) {
+  <div class="notice alert" class.success={is_good_news} class.warning={not is_good_news} role="alert">
     <p>children()</p>
     <button class="small" on.click={on.dismiss()}>"Dismiss"</button>
   </div>

@@ -12,6 +12,7 @@ import ./salvage { Salvage, read_whole }
 import ./scene { Scene }
 import ./story { Entry, Story }
 import ./streets { Address }
+import ./tally { Tally }
 import ./wardrobe { CoatId, Rank }
 
 const save_key = "hand-me-down-coats"
@@ -161,6 +162,13 @@ pub fn visit(address: Address) { open_story(address.key()) }
 fn open_story(key: Int) {
   save(it => it.open_key = key)
   clear_desk()
+}
+
+// Returns false if the link's code can't be read.
+pub fn carry_over(code: Str) -> Bool {
+  tally = Tally.read(code) else return false
+  save(it => tally.add_to(edit it))
+  true
 }
 
 // The save may have been damaged, or damaged further, since this tab last heard of it.

@@ -89,3 +89,6 @@ pub fn street_stars(tab: BrowserTab) -> List<Text> {
   tab.click("Close")
   totals
 }
+
+// The album has to be open.
+pub fn listed_houses(tab: BrowserTab) -> List<Text> { tab.texts(css(".played td button")) }
