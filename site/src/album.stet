@@ -5,6 +5,7 @@ import ./coat_art { CoatArt }
 import ./ending { Stars }
 import ./figure { Body, Head, Posed }
 import ./layout { body_pose, coat_pose, head_pose }
+import ./links { StarCopier }
 import ./neighborhood { Neighborhood }
 import ./play
 import ./progress { Progress }
@@ -20,6 +21,7 @@ pub view Album(on.close) {
       </div>
       <button class="ghost" on.click={on.close()}>"Close"</button>
     </header>
+    <StarCopier/>
     <div class="photos">
       for chapter in chapters key chapter.title {
         <button

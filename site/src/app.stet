@@ -9,13 +9,15 @@ import ./ending { StoryEnd }
 import ./game { Ending }
 import ./help { Help }
 import ./hint { Hint }
-import ./links { Doorplate, LinkFollower }
+import ./links { BrowserCopier, Copier, Doorplate, LinkFollower }
 import ./notice { Notice }
 import ./planner { Planner, Telling }
 import ./play
 import ./portrait { Portrait }
 import ./wardrobe { youngest }
 import ./weather { Weather }
+
+with Copier = BrowserCopier {}
 
 var is_album_open = false
 var is_help_open = false

@@ -1,11 +1,13 @@
 // Carrying stars from one browser to another.
 import json
 import test_tabs { BrowserTab, becomes_true, css, open_tab, wait }
+import ./links { Copier }
 import ./progress { Progress, Record }
 import ./steps {
-  address, album_stars, buy_for_ada, follow_hints, open_house, street_stars, win_the_hartleys,
+  address, album_stars, bring_down, buy, buy_for_ada, follow_hints, go, listed_houses, open_house,
+  open_next_house, street_stars, win_the_hartleys,
 }
-import ./tally { Tally }
+import ./tally { Tally, all_won }
 
 with test_tabs
 
@@ -89,4 +91,169 @@ test "over a damaged save, a link keeps the sound stories, and one that's cut sh
   expect notices(tab) == [loss, carried] and tab.stored(:local, "{key}.unread") == damaged
   tab.reload()
   expect notices(tab).is_empty() and album_stars(tab) == ["5 of 24 stars"]
+}
+
+// Returns the link without its site.
+fn copy_stars(tab: BrowserTab) -> Text {
+  tab.click("Album")
+  tab.click("Copy my stars")
+  expect becomes_true(1s, () => tab.is_visible("Copied."))
+  tab.click("Close")
+  link = tab.copied() else panic("nothing was copied")
+  expect link.size <= 2000
+  ["http:" | "https:", "", _, query] = link.split('/').list() else panic("{link} isn't a link")
+  "/{query}"
+}
+
+fn buy_coats(tab: BrowserTab, coats: [(Str, Str, Int)]) {
+  for (cousin, color, size) in coats {
+    for step in ["Buy", "For {cousin}", color] { tab.click(step) }
+    tab.click(css("[aria-label=Size] b", text: "{size}"))
+    go(tab, buy)
+  }
+}
+
+// Its link is `desk_link()`, which the other cases use so that it's only played once.
+test "the desk's link has its stars, and nothing of its moves" {
+  set_time_limit(4m)
+  desk = open_tab("/")
+  buy_coats(desk, [("Ada", "brown", 8), ("Ada", "brown", 9)])
+  for (number, street, years) in [(1, "Easy Street", 4), (999, "Steep Hill", 6)] {
+    open_house(desk, number, street)
+    follow_hints(desk, years)
+  }
+
+  open_house(desk, 2, "Easy Street")
+  buy_coats(desk, [("Cal", "blue", 8), ("Lucy", "blue", 8), ("Cal", "blue", 8)])
+  open_house(desk, 5, "Easy Street")
+  buy_coats(desk, [("Nia", "brown", 9), ("Dara", "brown", 5), ("Nia", "brown", 11)])
+  for step in [Text("Attic"), "For Faye"] { desk.click(step) }
+  desk.click(css(".tile b", text: "red 6"))
+  go(desk, bring_down)
+  open_house(desk, 3, "Easy Street")
+  follow_hints(desk, 1)
+  expect copy_stars(desk) == desk_link()
+}
+
+fn desk_link() -> Text {
+  var progress = all_won()
+  progress.records.retain(
+    (story, _) => story is 1951 | 1_000_001 | 1_000_002 | 1_000_005 | 3_000_999
+  )
+  for (story, over_par) in [(1951, 1), (1_000_002, 1), (1_000_005, 2)] {
+    progress.records[story].best = progress.records[story].best.map(par => par + over_par)
+  }
+
+  Tally.of(progress).link_path()
+}
+
+fn expect_the_desks_stars(tab: BrowserTab, also_listed: [Text] = []) {
+  tab.click("Album")
+  expect tab.texts(css(".album .total")) == ["2 of 24 stars"]
+  expect tab.count(css(".photo:first-child .earned")) == 2
+  expect tab.texts(css(".street-stars")) == ["6 stars", "0 stars", "3 stars"]
+  expect listed_houses(tab)
+    == [Text("1 Easy Street"), "2 Easy Street", "5 Easy Street"] + also_listed + ["999 Steep Hill"]
+  rows = ["nth-child(1)", "nth-child(2)", "nth-child(3)", "last-child"]
+  expect rows.map(row => tab.count(css(".played tr:{row} .earned"))) == [3, 2, 1, 3]
+  tab.click("Close")
+}
+
+test "in a new browser, carried stars count like any others, and bring no years" {
+  set_time_limit(120s)
+  tab = open_tab(desk_link())
+  expect notices(tab) == [carried] and tab.texts(css(".goal h2")) == ["The Hartleys"]
+  expect tab.is_visible("Autumn 1951") and tab.is_disabled("Undo") and tab.is_disabled("Redo")
+  expect_the_desks_stars(tab)
+  open_next_house(tab, "Easy Street")
+  expect address(tab) == ["3 Easy Street"] and tab.is_visible("Year 1 of 4")
+}
+
+test "carried stars outlast a reload, and a better win raises them" {
+  set_time_limit(120s)
+  tab = open_tab(desk_link())
+  tab.reload()
+  expect notices(tab).is_empty()
+  expect_the_desks_stars(tab)
+  follow_hints(tab, 3)
+  expect album_stars(tab) == ["3 of 24 stars"]
+}
+
+test "a link raises a lower win, and the open house stays open with its kept year" {
+  set_time_limit(120s)
+  tab = open_tab("/")
+  buy_coats(tab, [("Ada", "brown", 9), ("Pip", "yellow", 4), ("Ada", "brown", 9)])
+  expect album_stars(tab) == ["1 of 24 stars"]
+  open_house(tab, 7, "Middle Lane")
+  follow_hints(tab, 2)
+  tab.click("Undo")
+  tab.visit(desk_link())
+  expect_the_desks_stars(tab, also_listed: ["7 Middle Lane"])
+  expect address(tab) == ["7 Middle Lane"] and tab.is_visible("Year 2 of 5")
+  tab.click("Redo")
+  expect tab.is_visible("Year 3 of 5")
+}
+
+test "carried stars can be carried on" {
+  set_time_limit(120s)
+  expect_the_desks_stars(open_tab(copy_stars(open_tab(desk_link())), browser: "third"))
+}
+
+test "a link without its last character gives no stars" {
+  link = desk_link()
+  tab = open_tab(link[..link.size - 1])
+  expect notices(tab) == [unread] and album_stars(tab) == ["0 of 24 stars"]
+  expect street_stars(tab) == ["0 stars", "0 stars", "0 stars"]
+  tab.click("Album")
+  expect tab.is_visible("The houses where you’ve made a move will be listed here.")
+}
+
+test "there's nothing to copy until a story is won" {
+  set_time_limit(120s)
+  tab = open_tab("/")
+  for (years, is_disabled) in [(0, true), (1, true), (2, false)] {
+    follow_hints(tab, years)
+    tab.click("Album")
+    expect tab.is_disabled("Copy my stars") == is_disabled
+    tab.click("Close")
+  }
+}
+
+test "with everything won, the link is short enough for a message, and carries it all" {
+  set_time_limit(4m)
+  desk = open_tab("/")
+  desk.store(:local, key, json.encode(all_won()))
+  phone = open_tab(copy_stars(desk), browser: "phone")
+  phone.click("Album")
+  expect phone.is_visible("24 of 24 stars")
+  expect phone.texts(css(".street-stars")) == ["2,997 stars", "2,997 stars", "2,997 stars"]
+  expect phone.texts(css(".all-won")) == ["All won!", "All won!", "All won!"]
+}
+
+test "a tab that hasn't heard of another's win copies its stars too" {
+  set_time_limit(120s)
+  other = open_tab(desk_link(), browser: "another")
+  tab = open_tab(small_link())
+  tab.store(:local, key, other.stored(:local, key) else panic("no save"), is_heard: false)
+  expect copy_stars(tab) == desk_link()
+}
+
+type RefusingCopier {}
+
+RefusingCopier is Copier {
+  fn write(self, _link: Str) -> Copier.write { :refused }
+}
+
+test "a link that the browser won't copy is shown, and fits a phone"
+    with Copier = RefusingCopier {} {
+  set_time_limit(120s)
+  tab = open_tab(desk_link())
+  tab.resize(320, 700)
+  for step in ["Album", "Copy my stars"] { tab.click(step) }
+  expect becomes_true(1s, () => tab.has_text(css(".copied"), "This browser wouldn’t copy it."))
+  expect tab.texts(css(".url")) is [shown]
+    and shown.starts_with("http")
+    and shown.ends_with(desk_link())
+  expect not tab.overflows_horizontally(css("html"))
+    and not tab.overflows_horizontally(css(".album"))
 }

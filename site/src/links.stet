@@ -45,21 +45,59 @@ pub view LinkFollower() {
   }
 }
 
+// The clipboard, behind a port so that a test can have it refuse.
+pub port Copier {
+  write(link: Str) within forever -> copied | refused
+}
+
+pub data BrowserCopier {}
+
+pub BrowserCopier is Copier {
+  fn write(self, link: Str) -> Copier.write {
+    if await Clipboard.write(link) { :copied } else { :refused }
+  }
+}
+
 pub view Doorplate(address: Address) {
   var is_copied: Bool? = none
   live link = "{window.origin}{address.link_path()}"
 
   <div class="doorplate">
     <b class="address">{address.label()}</b>
-    <button class="link" on.click={@is_copied = await Clipboard.write(@link)}>
+    <button class="link" on.click={@is_copied = await Copier.write(@link) == :copied}>
       <Icon name={icons.link}/>"Copy link"
     </button>
-    <span class="copied" role="status">
-      match @is_copied {
-        some(true) => "Copied."
-        some(false) => "This browser wouldn’t copy it. The link is {@link}"
-        none => {}
-      }
-    </span>
+    <CopyStatus is_copied={@is_copied} link={@link}/>
   </div>
+}
+
+pub view StarCopier() {
+  var is_copied: Bool? = none
+  live tally = Tally.of(play.progress)
+  live link = "{window.origin}{@tally.link_path()}"
+
+  <div class="star-copier">
+    <button
+      disabled={not @tally.has_a_star()}
+      on.click={
+        play.catch_up()
+        @is_copied = await Copier.write(@link) == :copied
+      }
+    >
+      <Icon name={icons.link}/>"Copy my stars"
+    </button>
+    <CopyStatus is_copied={@is_copied} link={@link}/>
+  </div>
+}
+
+view CopyStatus(is_copied: Bool?, link: Str) {
+  <span class="copied" role="status">
+    match is_copied {
+      some(true) => "Copied."
+      some(false) => {
+        "This browser wouldn’t copy it. The link is " <span class="url">{link}</span>
+      }
+      none => {}
+    }
+  </span>
 }

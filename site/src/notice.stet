@@ -13,7 +13,12 @@ pub view Notice(loss: Loss) {
 }
 
 pub view Alert(children: view(), is_good_news: Bool = false, on.dismiss) {
-  <div class="notice alert" class.success={is_good_news} class.warning={not is_good_news} role="alert">
+  <div
+    class="notice alert"
+    class.success={is_good_news}
+    class.warning={not is_good_news}
+    role="alert"
+  >
     <p>children()</p>
     <button class="small" on.click={on.dismiss()}>"Dismiss"</button>
   </div>

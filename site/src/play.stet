@@ -171,6 +171,12 @@ pub fn carry_over(code: Str) -> Bool {
   true
 }
 
+// Hears of whatever another tab has saved, without waiting to be told.
+pub fn catch_up() {
+  check_for_damage()
+  @saved.read_again()
+}
+
 // The save may have been damaged, or damaged further, since this tab last heard of it.
 fn save<R: Owned>(make_change: pure fn(edit Progress) -> R) -> R {
   check_for_damage()

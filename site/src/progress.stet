@@ -36,7 +36,9 @@ pub fn Progress.raise_stars(edit self, key: Int, par: Size, stars: Int) {
     other == key or @record_of(other) == (old self).record_of(other)
   }
 
-  if stars > @stars_of(key, par) { @records.get_or_insert(key, Record {}).best = par + 3 - stars }
+  if stars > @stars_of(key, par) {
+    @records.get_or_insert(key, Record {}).best = par + 3 - stars
+  }
 }
 
 // Replaces a chapter's history, unless the save is no longer the one that the player has `seen`.
