@@ -47,6 +47,10 @@ pub view Help(on.close) {
         "haven’t won. An address has the same family for everyone, so Copy link shares the puzzle, "
         "but not your moves."
       </Topic>
+      <Topic title="Carrying your stars">
+        "Each browser has its own album. In the Album, press Copy my stars, and open that link on your "
+        "phone or in any other browser. It brings your stars but not your moves, and never takes a star away."
+      </Topic>
     </div>
     <details class="wide-only">
       <summary>"Keys"</summary>
