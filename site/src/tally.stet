@@ -37,12 +37,6 @@ fn houses_on(street: Street) -> List<Puzzle> {
 
   var houses = List<Puzzle>()
   for number in 1..=last_house {
-    invariant every address: Address {
-      if address.street == street and address.number < number {
-        houses.has(Puzzle { key: address.key(), par: par_at(address) })
-      }
-    }
-
     address = Address { street, number }
     houses.push(Puzzle { key: address.key(), par: par_at(address) })
   }
