@@ -196,6 +196,14 @@ These hold for any family and any coats, and not only the eight in the album.
   until it's won. Adding up a street's is only tested.
 - The houses to list are exactly those that have a move, a kept move or a score saved.
 
+**Carrying stars.** A tally is the stars of every chapter and house, and a link has it as a code.
+
+- A tally's code reads back as the same tally, and always has 1,512 characters. A code that's cut
+  short anywhere is refused. That the page then saves nothing is only tested.
+- Adding one browser's tally to another's save leaves every chapter and every house with exactly the
+  higher of its stars in the two. No story's moves, standing or kept, are changed, no best score is
+  made worse, and the open story stays open.
+
 **Hints.** "Any way to win" means any list of moves that `Game.play` accepts and that ends in a win.
 
 - The solver's plan wins, and no way to win buys fewer coats. If it finds no plan, there's no way to
@@ -219,8 +227,9 @@ These hold for any family and any coats, and not only the eight in the album.
 from a growth chart that's shorter than the eldest's, or say how long a hint takes. They say nothing
 about the figures in `chapters` or the directory, the views, or how `play` joins the parts together.
 That includes which move the player's choices or Redo make, which year a button goes back to, which
-moves and score are handed over to be saved, and that opening a story saves nothing else. A browser
-has no lock on its storage, so if two tabs save within milliseconds, one save may be lost.
+moves and score are handed over to be saved, that opening a story saves nothing else, and how a code
+gets into a link and out of it. A browser has no lock on its storage, so if two tabs save within
+milliseconds, one save may be lost.
 
 ## What's only tested
 
@@ -234,6 +243,9 @@ has no lock on its storage, so if two tabs save within milliseconds, one save ma
   is checked, by the proved solver, and nine by the search with no shortcuts too.
 - That an address always gives the same family. A test holds a fingerprint of them all.
 - That playing, links and reloads leave the other stories as they were, in random sessions.
+- That a copied link has the latest stars and at most 2,000 characters, that opening it saves them,
+  and that one that's cut short saves nothing. That a code with any one character changed is refused,
+  by its checksum, and that the format stays as it is.
 - That the page shows the scene of the game as it stands, or a frame of its latest year; that a hint
   is never left over from another position; and that a win that's played is recorded by the time it
   shows. These are the four `tested claim`s in `play`, which page tests check after each event.
@@ -244,7 +256,7 @@ has no lock on its storage, so if two tabs save within milliseconds, one save ma
   damaged text is set aside. Saves are drawn with any of the chapters damaged, in several ways.
 - All else that the page shows and saves: the sentences, the arrows, the growth charts, the buttons
   that go back and redo, the marks and facts on the "For" buttons, the Album's list, the keys,
-  reloading, two tabs and a phone's width.
+  when "Copy my stars" is disabled, reloading, two tabs and a phone's width.
 
 Random games are also compared with a separate, plain model of the rules, in case a claim and the
 code share a mistake.
@@ -265,8 +277,12 @@ hints quick. **Changing the draws or the directory changes the houses,** under p
 saves. `visits` works out the next house and the stars, `neighborhood` is their part of the Album,
 and `links` copies and follows links.
 
+`tally` has the stars that a link carries, and its code. A carried win is saved as the fewest
+purchases that earn its stars, so the save has nothing new in it. If a chapter is ever added, older
+links with stars can't be read, and say so.
+
 The page uses Stet's look, icons, dialog, tabs, shortcuts and extra/data_table. It leaves out
 extra/undo, since the saved lists of moves are already the history, and have to outlast a reload. It
 leaves out toasts and tooltips, since every message has a fixed place that a touch screen can see
-too. The notices of a damaged save and a bad link are the look's alert, since a toast that stays
-would cover the move's button on a phone.
+too. The notices of a damaged save and of a link are the look's alert, since a toast that stays would
+cover the move's button on a phone.
