@@ -177,10 +177,11 @@ These hold for any family and any coats, and not only the eight in the album.
   already. Playing the earliest kept move keeps the rest, and any other move drops them. So going
   back and then redoing as many years gives the same moves, both standing and kept.
 - Saving moves, standing and kept, changes only their chapter or house, and never makes its best
-  score worse. It's done exactly when the save is still the one that the player was looking at.
+  score worse. They're saved exactly when the save hasn't changed since the page last showed it.
 - Once a damaged save has been taken apart, each story that could be read, and is the only one for
   its year or address, is kept as it is. Exactly the others are reported as lost, and nothing is
-  kept in their place. Taking it apart and reading each story are only tested.
+  kept in their place. Taking it apart and reading each story are only tested. Damage that can still
+  be read, such as a wrong digit in a year, may lose a story's stars with no notice.
 - A score at par earns three stars, one more earns two, and any higher one earns one.
 - Once a color or an attic coat is chosen, a cousin counts as refusing it exactly when the rules
   would refuse that move for them. Until then, nobody does.
@@ -189,25 +190,26 @@ These hold for any family and any coats, and not only the eight in the album.
 
 - No two addresses are saved under the same key. That no chapter shares one is only tested.
 - A typed number is accepted exactly when it's a whole number from 1 to 999, and gives that house. A
-  link that's accepted gives the street and the number that it names.
+  link that's accepted gives the street and the number that it names. That a house's own link is
+  accepted is only tested.
 - The next house is the street's lowest with no saved win, and there's none exactly when all have
   one.
-- A house's stars follow from its best score and the par that it's opened with, and it has none
-  until it's won. Adding up a street's is only tested.
+- A house has no stars until it's won, and then those that its best score earns against its par.
+  Adding up a street's is only tested.
 - The houses to list are exactly those that have a move, a kept move or a score saved.
 
-**Carrying stars.** A tally is the stars of every chapter and house, and a link has it as a code.
+**Carrying stars.** A link holds the stars of every chapter and house as a code.
 
-- A tally's code reads back as the same tally, and always has 1,512 characters. A code that's cut
-  short anywhere is refused. That the page then saves nothing is only tested.
-- Adding one browser's tally to another's save leaves every chapter and every house with exactly the
-  higher of its stars in the two. No story's moves, standing or kept, are changed, no best score is
-  made worse, and the open story stays open.
+- The code reads back as the same stars, and always has 1,512 characters. A code that's cut short
+  anywhere is refused. That the page then saves nothing is only tested.
+- Adding one browser's stars to another's leaves every chapter and every house with exactly the
+  higher of the two. No story's moves, standing or kept, are changed, no best score is made worse,
+  and the open story stays open.
 
 **Hints.** "Any way to win" means any list of moves that `Game.play` accepts and that ends in a win.
 
-- The solver's plan wins, and no way to win buys fewer coats. If it finds no plan, there's no way to
-  win. Its shortcut is part of that proof.
+- The plan behind a hint wins, and no way to win buys fewer coats. If the solver finds no plan,
+  there's no way to win.
 - The move that Grandmother suggests starts such a plan, the number of coats that she names is
   right, and the choices that she fills in make that move.
 - She only says that there's no way through when there's none, and then names the latest year from
@@ -223,13 +225,17 @@ These hold for any family and any coats, and not only the eight in the album.
 - The count of warm years on a growth chart runs until the coat is outgrown or worn through, or the
   story ends.
 
-**Where the proofs stop.** They're about calls that return, so they don't rule out a panic, such as
-from a growth chart that's shorter than the eldest's, or say how long a hint takes. They say nothing
-about the figures in `chapters` or the directory, the views, or how `play` joins the parts together.
-That includes which move the player's choices or Redo make, which year a button goes back to, which
-moves and score are handed over to be saved, that opening a story saves nothing else, and how a code
-gets into a link and out of it. A browser has no lock on its storage, so if two tabs save within
-milliseconds, one save may be lost.
+**Where the proofs stop.**
+
+- They don't rule out a panic, such as from a growth chart that's shorter than the eldest's, or say
+  how long a hint takes.
+- They don't cover the families' own figures, such as their pars, or what the page draws.
+- They don't cover how the page joins the proved parts together. That includes which move the
+  player's choices or Redo make, which year a button goes back to, which moves and score are saved,
+  that opening a story saves nothing else, and how a code gets into a link and out of it.
+- They don't say that the browser keeps a save. If its storage is full or blocked, the page says
+  that it couldn't save, and new moves and stars, even carried ones, last only until a reload. If two
+  tabs save within milliseconds, one save may be lost with no warning.
 
 ## What's only tested
 
