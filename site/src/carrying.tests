@@ -4,8 +4,8 @@ import test_tabs { BrowserTab, becomes_true, css, open_tab, wait }
 import ./links { Copier }
 import ./progress { Progress, Record }
 import ./steps {
-  address, album_stars, bring_down, buy, buy_for_ada, follow_hints, go, listed_houses, open_house,
-  open_next_house, street_stars, win_the_hartleys,
+  address, album_stars, bring_down, buy, buy_for_ada, copy_stars, follow_hints, go, listed_houses,
+  open_house, open_next_house, street_stars, win_the_hartleys,
 }
 import ./tally { Tally, all_won }
 
@@ -91,18 +91,6 @@ test "over a damaged save, a link keeps the sound stories, and one that's cut sh
   expect notices(tab) == [loss, carried] and tab.stored(:local, "{key}.unread") == damaged
   tab.reload()
   expect notices(tab).is_empty() and album_stars(tab) == ["5 of 24 stars"]
-}
-
-// Returns the link without its site.
-fn copy_stars(tab: BrowserTab) -> Text {
-  tab.click("Album")
-  tab.click("Copy my stars")
-  expect becomes_true(1s, () => tab.is_visible("Copied."))
-  tab.click("Close")
-  link = tab.copied() else panic("nothing was copied")
-  expect link.size <= 2000
-  ["http:" | "https:", "", _, query] = link.split('/').list() else panic("{link} isn't a link")
-  "/{query}"
 }
 
 fn buy_coats(tab: BrowserTab, coats: [(Str, Str, Int)]) {

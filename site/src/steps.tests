@@ -1,5 +1,5 @@
 // The steps that several files of page tests share.
-import test_tabs { BrowserTab, css }
+import test_tabs { BrowserTab, becomes_true, css }
 
 pub const buy = "Buy it, and let winter come"
 pub const patch = "Patch it, and let winter come"
@@ -92,3 +92,15 @@ pub fn street_stars(tab: BrowserTab) -> List<Text> {
 
 // The album has to be open.
 pub fn listed_houses(tab: BrowserTab) -> List<Text> { tab.texts(css(".played td button")) }
+
+// Returns the link without its site.
+pub fn copy_stars(tab: BrowserTab) -> Text {
+  tab.click("Album")
+  tab.click("Copy my stars")
+  expect becomes_true(1s, () => tab.is_visible("Copied."))
+  tab.click("Close")
+  link = tab.copied() else panic("nothing was copied")
+  expect link.size <= 2000
+  ["http:" | "https:", "", _, query] = link.split('/').list() else panic("{link} isn't a link")
+  "/{query}"
+}
