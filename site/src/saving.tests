@@ -1,8 +1,17 @@
 // What becomes of years and stars that the browser won't save.
-import test_tabs { BrowserTab, open_tab }
+import json
+import random
+import test_tabs { BrowserTab, becomes_true, css, open_tab }
+import ./chapters { chapters }
+import ./game { Game }
+import ./progress { Progress, Record }
+import ./solver { cheapest_win }
 import ./steps { album_stars, copy_stars, follow_hints, open_chapter, street_stars }
+import ./tally { Tally }
 
 with test_tabs
+
+const key = "hand-me-down-coats"
 
 fn win_easy_street_in_another_tab() {
   other = open_tab("/?street=easy-street&house=1")
@@ -41,4 +50,90 @@ test "stars that couldn't be saved are saved later, beside another tab's" {
   follow_hints(tab, 1)
   tab.reload()
   expect tab.is_visible("Year 2 of 4") and stars(tab) == ("3 of 24 stars", "3 stars")
+}
+
+// Every chapter is a year short of a win, so that short sessions have many of them.
+const nearly_won = Progress {
+  open_key: 1951,
+  records: Map.of(chapters, chapter => {
+    plan = cheapest_win(chapter.family, Game(chapter.family)) else panic("it can't be won")
+    (chapter.key(), Record { moves: plan[..plan.size - 1] })
+  }),
+}
+
+fn saved_in(tab: BrowserTab) -> Progress {
+  json.try_decode<Progress>(tab.stored(:local, key) else panic("nothing is saved"))
+    else panic("the save is damaged")
+}
+
+fn has_stars_of(progress: Progress, other: Progress) -> Bool {
+  chapters.all(it => progress.stars_of(it.key(), it.par) >= other.stars_of(it.key(), it.par))
+}
+
+// The open chapter's key, and how many of its years stand.
+fn story_in(tab: BrowserTab) -> (Int, Int) {
+  title = tab.texts(css(".goal h2"))[0]
+  chapter = chapters.first_where(it => it.title == title) else panic("{title} isn't a chapter")
+  (chapter.key(), tab.count(css(".diary li")))
+}
+
+// `wins` has each win that a tab has shown, and `played` has the stories that it has played since
+// the other tab last saved.
+data Sitting { tab: BrowserTab, wins: Progress = Progress {}, played: List<Int> = [] }
+
+type Step = move | open | copy_link | fill_or_make_room
+
+test "however storage fills and empties, two tabs save when they can, and cost each other nothing" {
+  set_time_limit(4m)
+  var rng = random.new(each(0..4)), is_full = false
+  var sittings = [Sitting { tab: open_tab("/") }, Sitting { tab: open_tab("/") }]
+  for it in sittings { it.tab.store(:local, key, json.encode(nearly_won)) }
+  steps = [Step.move, :move, :move, :open, :open, :copy_link, :fill_or_make_room]
+  for _ in 0..40 {
+    (here, step) = (rng.below(2), steps[rng.below(steps.size)])
+    (tab, other) = (copy sittings[here].tab, copy sittings[1 - here].tab)
+    before = saved_in(tab)
+    match step {
+      :fill_or_make_room => {
+        is_full = not is_full
+        tab.set_storage_full(is_full)
+      }
+      :open => open_chapter(tab, chapters[rng.below(chapters.size)].title)
+      :move => {
+        (story, _) = story_in(tab)
+        sittings[here].played.push(story)
+        for letter in (if tab.is_disabled("Hint") { "u" } else { "hww" }).chars {
+          tab.press("{letter}")
+        }
+
+        if tab.is_disabled("Hint") { sittings[here].wins.records[story] = Record { best: 0 } }
+      }
+      :copy_link => if not has_stars_of(Progress {}, before) {
+        var carried = Progress {}
+        tally = Tally.read(copy_stars(tab)["/?stars=".size..]) else panic("the link can't be read")
+        tally.add_to(edit carried)
+        expect has_stars_of(carried, before) and has_stars_of(carried, sittings[here].wins)
+      }
+    }
+
+    // No saved star is lost, and saved years only change by being played.
+    after = saved_in(tab)
+    expect has_stars_of(after, before)
+    for story, record in before.records {
+      expect sittings[here].played.has(story)
+        or after.record_of(story) == Record { ..record, best: after.record_of(story).best }
+    }
+
+    // Once there's room, what the tab shows is saved, and so is every star that it has won.
+    if not is_full and step is :move | :open {
+      (story, years) = story_in(tab)
+      expect after.open_key == story and after.record_of(story).moves.size == years
+      expect has_stars_of(after, sittings[here].wins)
+    }
+
+    if after != before {
+      sittings[1 - here].played.clear()
+      expect becomes_true(1s, () => story_in(other) == story_in(tab))
+    }
+  }
 }
