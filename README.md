@@ -56,6 +56,20 @@ the save can be taken apart into chapters.
   only damage if the list of chapters or of moves is missing too, as when its name is misspelled.
 - A move that can be read but that the rules refuse isn't damage. The story stops before it.
 
+## When the browser won't save
+
+If its storage is full or blocked, the game goes on in that tab. This must always hold:
+
+- A tab that once couldn't save never costs another tab's saved years or stars, and its link has
+  every saved star.
+
+**Once there's room,** the tab's next move, or opening a story in it, works as usual: it saves, or
+brings the tab up to date. Either way, the stars that it couldn't save are saved then, and each story
+keeps the higher. A reload before that loses them.
+
+**Years that couldn't be saved give way if another tab has saved since,** in every story. The tab
+then shows what the other saved, along with its own unsaved stars.
+
 ## The neighbors
 
 There are three streets, each with houses 1 to 999, and a different puzzle in every house.
@@ -182,6 +196,10 @@ These hold for any family and any coats, and not only the eight in the album.
   its year or address, is kept as it is. Exactly the others are reported as lost, and nothing is
   kept in their place. Taking it apart and reading each story are only tested. Damage that can still
   be read, such as a wrong digit in a year, may lose a story's stars with no notice.
+- When a tab that couldn't save catches up with another's save, every story takes that save's moves,
+  standing and kept, and the better of its score and any that the tab couldn't save. If the save
+  hasn't changed, the tab keeps all that it has. When it catches up, and that it then saves, are only
+  tested.
 - A score at par earns three stars, one more earns two, and any higher one earns one.
 - Once a color or an attic coat is chosen, a cousin counts as refusing it exactly when the rules
   would refuse that move for them. Until then, nobody does.
@@ -249,6 +267,8 @@ These hold for any family and any coats, and not only the eight in the album.
   is checked, by the proved solver, and nine by the search with no shortcuts too.
 - That an address always gives the same family. A test holds a fingerprint of them all.
 - That playing, links and reloads leave the other stories as they were, in random sessions.
+- That two tabs save whenever there's room, cost each other nothing and copy every saved star, in
+  random sessions in which storage fills and empties.
 - That a copied link has the latest stars and at most 2,000 characters, that opening it saves them,
   and that one that's cut short saves nothing. That a code with any one character changed is refused,
   by its checksum, and that the format stays as it is.
@@ -272,8 +292,9 @@ code share a mistake.
 It's all in site/src. The rules are in `coats`, `wardrobe`, `family` and `game`, and the puzzles in
 `chapters`. `solver` and `advice` make the hints, and `scene` and `frames` say where each coat is
 drawn. `play` holds the page's state, which is mostly a list of moves that `story` plays again.
-`history` has the rules for going back and redoing, `progress` is what's saved, and `salvage` keeps
-what it can of a damaged save. `portrait` and `planner` are the main views.
+`history` has the rules for going back and redoing, `progress` is what's saved, `unsaved` is what the
+browser wouldn't save, and `salvage` keeps what it can of a damaged save. `portrait` and `planner` are
+the main views.
 
 `streets` has the addresses. `households` and `puzzles` draw a family from one, and `neighbors`
 makes it a chapter. About one draw in a hundred suits its street, so directory.txt says which draw

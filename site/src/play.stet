@@ -13,6 +13,7 @@ import ./scene { Scene }
 import ./story { Entry, Story }
 import ./streets { Address }
 import ./tally { Tally }
+import ./unsaved { Unsaved }
 import ./wardrobe { CoatId, Rank }
 
 const save_key = "hand-me-down-coats"
@@ -28,8 +29,12 @@ live saved = storage.slot(
   on.outside_change: clear_desk(),
 )
 
-// The slot can't tell one damaged text from another.
-live other_tabs = storage.watch(save_key, on.outside_change: check_for_damage())
+// Once a save has been refused, the slot hears of no other tab's, and `change` won't save over one.
+// So this stands in for its value until a save works again.
+var unsaved: Unsaved? = none
+
+// That takes a watch of its own, and so does telling one damaged text from another.
+live other_tabs = storage.watch(save_key, on.outside_change: check_storage())
 
 // What the latest damage has cost, until the player dismisses it.
 pub var loss = @salvage?.loss
@@ -42,7 +47,7 @@ pub data Showing { entry: Entry, frame: Frame }
 
 pub var showing: Showing? = none
 
-pub live progress = @saved.value
+pub live progress = @unsaved?.shown else @saved.value
 live open_key = @progress.open_key
 live address = if @open_key is some(key) { Address.of_key(key) } else { none }
 live position = chapters.find_where(it => it.key() == @open_key) else 0
@@ -173,14 +178,38 @@ pub fn carry_over(code: Str) -> Bool {
 
 // Hears of whatever another tab has saved, without waiting to be told.
 pub fn catch_up() {
-  check_for_damage()
+  check_storage()
   @saved.read_again()
 }
 
-// The save may have been damaged, or damaged further, since this tab last heard of it.
+// The save may have been changed or damaged since this tab last heard of it.
 fn save<R: Owned>(make_change: pure fn(edit Progress) -> R) -> R {
+  check_storage()
+  outcome = if @unsaved is none { @saved.change(make_change) } else { save_again(make_change) }
+  @unsaved = if @saved.has_failed {
+    Unsaved { shown: @saved.value, saved: read_progress() else Progress {} }
+  } else {
+    none
+  }
+
+  outcome
+}
+
+fn save_again<R: Owned>(make_change: pure fn(edit Progress) -> R) -> R {
+  var next = copy @progress
+  outcome = make_change(edit next)
+  @saved.set(next)
+  outcome
+}
+
+fn check_storage() {
   check_for_damage()
-  @saved.change(make_change)
+
+  // This saves nothing by itself, since the other tab may be about to save again.
+  if @unsaved is some(before) and read_progress() is some(newest) and newest != before.saved {
+    @unsaved = before.caught_up(newest)
+    clear_desk()
+  }
 }
 
 fn check_for_damage() {
@@ -194,6 +223,11 @@ fn check_for_damage() {
 pub fn dismiss_loss() { @loss = none }
 
 fn read_salvage() -> Salvage? { Salvage.of(try Storage.get(:local, save_key)) }
+
+// What a new tab would find. It's none if nothing is saved.
+fn read_progress() -> Progress? {
+  read_whole(try Storage.get(:local, save_key)) else @salvage?.progress
+}
 
 // Drops whatever belonged to the position that was showing before.
 fn clear_desk() {

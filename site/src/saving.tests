@@ -52,6 +52,44 @@ test "stars that couldn't be saved are saved later, beside another tab's" {
   expect tab.is_visible("Year 2 of 4") and stars(tab) == ("3 of 24 stars", "3 stars")
 }
 
+test "unsaved years are saved once there's room, even if it was made by clearing the save" {
+  tab = open_tab("/")
+  follow_hints(tab, 1)
+  tab.set_storage_full(true)
+  follow_hints(tab, 2)
+  if each(false, true) { tab.store(:local, key, none) }
+  tab.set_storage_full(false)
+  open_chapter(tab, "The Hartleys")
+  tab.reload()
+  expect tab.is_visible("Pip has the red coat!") and album_stars(tab) == ["3 of 24 stars"]
+}
+
+// There's room again, and another tab has written `save`, which this one hasn't heard of.
+fn behind_with_an_unsaved_win(save: Str) -> BrowserTab {
+  tab = open_tab("/")
+  tab.set_storage_full(true)
+  follow_hints(tab, 3)
+  tab.set_storage_full(false)
+  tab.store(:local, key, save, is_heard: false)
+  tab
+}
+
+test "an unsaved win's stars are saved by a move that only brings the tab up to date" {
+  damaged = `{"open_year":1958,"records":[[1958,{"moves":[{"patch":5}],"best":2}],[1965,7]]}`
+  save = each(damaged, damaged.replace(",[1965,7]", ""))
+  tab = behind_with_an_unsaved_win(save)
+  tab.click("Undo")
+  expect story_in(tab) == (1958, 1)
+    and (tab.stored(:local, "{key}.unread") == save) == (save == damaged)
+  tab.reload()
+  expect story_in(tab) == (1958, 1) and album_stars(tab) == ["5 of 24 stars"]
+}
+
+test "a link has both the stars that a tab couldn't save and those that it hasn't heard of" {
+  tab = behind_with_an_unsaved_win(`{"records":[[1958,{"moves":[],"best":2}]]}`)
+  expect album_stars(open_tab(copy_stars(tab), browser: "phone")) == ["5 of 24 stars"]
+}
+
 // Every chapter is a year short of a win, so that short sessions have many of them.
 const nearly_won = Progress {
   open_key: 1951,
