@@ -6,12 +6,13 @@ import ./chapters { chapters }
 import ./game { Game }
 import ./progress { Progress, Record }
 import ./solver { cheapest_win }
-import ./steps { album_stars, copy_stars, follow_hints, open_chapter, street_stars }
+import ./steps { album_stars, copy_stars, follow_hints, open_chapter, open_house, street_stars }
 import ./tally { Tally }
 
 with test_tabs
 
 const key = "hand-me-down-coats"
+const warning = "Your changes couldn't be saved on this device."
 
 fn win_easy_street_in_another_tab() {
   other = open_tab("/?street=easy-street&house=1")
@@ -88,6 +89,24 @@ test "an unsaved win's stars are saved by a move that only brings the tab up to 
 test "a link has both the stars that a tab couldn't save and those that it hasn't heard of" {
   tab = behind_with_an_unsaved_win(`{"records":[[1958,{"moves":[],"best":2}]]}`)
   expect album_stars(open_tab(copy_stars(tab), browser: "phone")) == ["5 of 24 stars"]
+}
+
+test "a dismissed warning comes back with each win that can't be saved" {
+  set_time_limit(120s)
+  tab = open_tab("/")
+  tab.set_storage_full(true)
+  follow_hints(tab, 1)
+  tab.click("Dismiss")
+  follow_hints(tab, 1)
+  expect not tab.is_visible(warning)
+  follow_hints(tab, 1)
+  expect tab.is_visible("Pip has the red coat!") and tab.is_visible(warning)
+
+  tab.click("Dismiss")
+  open_house(tab, 1, "Easy Street")
+  expect not tab.is_visible(warning)
+  follow_hints(tab, 4)
+  expect tab.is_visible("Tess has the red coat!") and tab.is_visible(warning)
 }
 
 // Every chapter is a year short of a win, so that short sessions have many of them.
