@@ -1,7 +1,7 @@
 // What becomes of years and stars that the browser won't save.
 import json
 import random
-import test_tabs { BrowserTab, becomes_true, css, open_tab }
+import test_tabs { BrowserTab, becomes_true, css, open_tab, wait }
 import ./chapters { chapters }
 import ./game { Game }
 import ./progress { Progress, Record }
@@ -192,5 +192,53 @@ test "however storage fills and empties, two tabs save when they can, and cost e
       sittings[1 - here].played.clear()
       expect becomes_true(1s, () => story_in(other) == story_in(tab))
     }
+  }
+}
+
+type Deed = play | play_and_dismiss | undo | redo | open | follow_link | fill_or_make_room
+
+fn dismiss_all(tab: BrowserTab) {
+  if tab.count(css(".notice.success")) > 0 { tab.click(css(".notice.success button")) }
+  if tab.is_visible(warning) { tab.click("Dismiss") }
+}
+
+// Every notice is dismissed as soon as it has been seen, even while the year is being acted out.
+test "stars that are won or carried over in any way are saved, or show with a warning" {
+  set_time_limit(4m)
+  var rng = random.new(each(0..4)), is_full = true
+  tab = open_tab("/")
+  tab.store(:local, key, json.encode(nearly_won))
+  tab.set_storage_full(true)
+  deeds = Deed.all[..] + [Deed.play, :play_and_dismiss, :undo, :redo, :open]
+  for _ in 0..40 {
+    (deed, chapter) = (deeds[rng.below(deeds.size)], chapters[rng.below(chapters.size)])
+    was_won = tab.is_disabled("Hint")
+    var gained = Progress {}
+    match deed {
+      :play | :play_and_dismiss => if not was_won {
+        for letter in ["h", "w"] { tab.press(letter) }
+        if deed == :play_and_dismiss { dismiss_all(tab) }
+        if rng.below(2) == 0 { tab.press("w") } else { wait(20s) }
+      }
+      :undo => if was_won { tab.press("u") }
+      :redo => tab.press("r")
+      :open => open_chapter(tab, chapter.title)
+      :follow_link => {
+        gained.records[chapter.key()] = Record { best: chapter.par + 1 }
+        tab.visit(Tally.of(gained).link_path())
+      }
+      :fill_or_make_room => {
+        is_full = not is_full
+        tab.set_storage_full(is_full)
+      }
+    }
+
+    if deed is :play | :play_and_dismiss | :redo and not was_won and tab.is_disabled("Hint") {
+      gained.records[story_in(tab).0] = Record { best: 0 }
+    }
+
+    expect has_stars_of(saved_in(tab), gained) or tab.is_visible(warning)
+    expect is_full or not tab.is_visible(warning)
+    dismiss_all(tab)
   }
 }
