@@ -58,10 +58,15 @@ the save can be taken apart into chapters.
 
 ## When the browser won't save
 
-If its storage is full or blocked, the game goes on in that tab. This must always hold:
+If its storage is full or blocked, the game goes on in that tab. These must always hold:
 
+- Stars that are won or carried over are saved, or the page warns that they aren't.
 - A tab that once couldn't save never costs another tab's saved years or stars, and its link has
   every saved star.
+
+**The warning,** "Your changes couldn't be saved on this device.", stays at the foot of the window
+until it's dismissed or a save works. Once dismissed, it comes back whenever a win, even a redone one,
+or a link's stars can't be saved. Other moves only bring it back if a save has worked in between.
 
 **Once there's room,** the tab's next move, or opening a story in it, works as usual: it saves, or
 brings the tab up to date. Either way, the stars that it couldn't save are saved then, and each story
@@ -268,7 +273,8 @@ These hold for any family and any coats, and not only the eight in the album.
 - That an address always gives the same family. A test holds a fingerprint of them all.
 - That playing, links and reloads leave the other stories as they were, in random sessions.
 - That two tabs save whenever there's room, cost each other nothing and copy every saved star, in
-  random sessions in which storage fills and empties.
+  random sessions in which storage fills and empties. That stars are saved or show with the warning,
+  in more such sessions.
 - That a copied link has the latest stars and at most 2,000 characters, that opening it saves them,
   and that one that's cut short saves nothing. That a code with any one character changed is refused,
   by its checksum, and that the format stays as it is.
@@ -312,4 +318,5 @@ The page uses Stet's look, icons, dialog, tabs, shortcuts and extra/data_table. 
 extra/undo, since the saved lists of moves are already the history, and have to outlast a reload. It
 leaves out toasts and tooltips, since every message has a fixed place that a touch screen can see
 too. The notices of a damaged save and of a link are the look's alert, since a toast that stays would
-cover the move's button on a phone.
+cover the move's button on a phone. So is the warning of a refused save, which the page leaves room
+for. The storage slot's own warning can't be brought back once it's dismissed.

@@ -9,7 +9,11 @@
   --sheet: light-dark(#fffcf5, #2e2724);
   --rule: light-dark(#dfd2bb, #4b403a);
   --frost: light-dark(#1c62a8, #8fc4f7);
+  --warning-height: 0px;
 }
+
+/* The page keeps clear of the warning at the foot of the window. */
+:root:has(.save-warning) { --warning-height: 3.5rem; }
 
 h1, h2, h3 { font-family: var(--font-heading); letter-spacing: 0; }
 html, body { background: var(--paper); }

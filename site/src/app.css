@@ -3,7 +3,7 @@
   --stage-width: clamp(730px, (100dvh - 300px) * 1000 / 570, 1280px);
   max-width: calc(var(--stage-width) + 440px);
   margin: 0 auto;
-  padding: 0 20px 20px;
+  padding: 0 20px calc(20px + var(--warning-height));
 }
 
 header { display: flex; align-items: center; justify-content: space-between; min-height: 52px; }

@@ -10,7 +10,7 @@ import ./game { Ending }
 import ./help { Help }
 import ./hint { Hint }
 import ./links { BrowserCopier, Copier, Doorplate, LinkFollower }
-import ./notice { Notice }
+import ./notice { Notice, SaveWarning }
 import ./planner { Planner, Telling }
 import ./play
 import ./portrait { Portrait }
@@ -50,6 +50,7 @@ view Page() {
         <div class="years"><Diary/></div>
       </div>
     </main>
+    if play.is_warning { <SaveWarning/> }
     if @is_album_open { <Album on.close={@is_album_open = false}/> }
     if @is_help_open { <Help on.close={@is_help_open = false}/> }
   </div>

@@ -1,4 +1,4 @@
-// Tells the player what a damaged save has cost.
+// Tells the player what a damaged save has cost, or that the browser won't save.
 import ./chapters { chapters }
 import ./play
 import ./salvage { Loss }
@@ -10,6 +10,17 @@ pub view Notice(loss: Loss) {
 
   if text.is_empty() { return }
   <Alert on.dismiss={play.dismiss_loss()}>{text}</Alert>
+}
+
+// It stays at the foot of the window, since a win may come with the top of the page out of sight.
+pub view SaveWarning() {
+  <div>
+    <div class="save-warning" popover="manual" on.mount={Window.show_above_modals(element)}>
+      <Alert on.dismiss={play.dismiss_warning()}>
+        "Your changes couldn't be saved on this device."
+      </Alert>
+    </div>
+  </div>
 }
 
 pub view Alert(children: view(), is_good_news: Bool = false, on.dismiss) {

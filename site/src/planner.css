@@ -30,5 +30,5 @@ small, .need { color: var(--muted-foreground); }
 
 /* A long chain mustn't push the outlook or the button out of the window. */
 .decision { display: grid; gap: 8px; margin: -8px 0; padding-bottom: 8px; background: var(--sheet); }
-.decision.ready { position: sticky; bottom: 0; box-shadow: 0 -5px 6px var(--sheet); }
+.decision.ready { position: sticky; bottom: var(--warning-height); box-shadow: 0 -5px 6px var(--sheet); }
 .go { min-height: 44px; font-size: 1rem; }

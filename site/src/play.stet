@@ -26,6 +26,7 @@ live saved = storage.slot(
   save_key,
   @salvage?.progress else Progress {},
   from_text: read_whole,
+  shows_notice: false,
   on.outside_change: clear_desk(),
 )
 
@@ -38,6 +39,10 @@ live other_tabs = storage.watch(save_key, on.outside_change: check_storage())
 
 // What the latest damage has cost, until the player dismisses it.
 pub var loss = @salvage?.loss
+
+// A dismissal lasts until a save works, or there are more stars that can't be saved.
+var is_warning_dismissed = false
+pub live is_warning = @unsaved is not none and not @is_warning_dismissed
 
 pub var draft = Draft {}
 pub var hint: Advice? = none
@@ -117,6 +122,8 @@ pub fn make_move() {
 action act_out(entry: Entry) {
   restart if running
 
+  // The stars only show once the year is over, and the warning may have been dismissed by then.
+  on_exit(() => if entry.after.ending == :won { @is_warning_dismissed = false })
   for frame in frames_of(entry) {
     @showing = Showing { entry, frame }
     await sleep(frame.hold)
@@ -156,6 +163,7 @@ fn set_moves(next: History) -> Bool {
   outcome = Story.replay(@family, next.moves).game
   won_with: Size? = if outcome.ending == :won { outcome.purchases } else { none }
   is_set = save(it => it.set_moves(seen, key, next, won_with))
+  if is_set and won_with is not none { @is_warning_dismissed = false }
   clear_desk()
   is_set
 }
@@ -173,6 +181,7 @@ fn open_story(key: Int) {
 pub fn carry_over(code: Str) -> Bool {
   tally = Tally.read(code) else return false
   save(it => tally.add_to(edit it))
+  @is_warning_dismissed = false
   true
 }
 
@@ -192,6 +201,7 @@ fn save<R: Owned>(make_change: pure fn(edit Progress) -> R) -> R {
     none
   }
 
+  if @unsaved is none { @is_warning_dismissed = false }
   outcome
 }
 
@@ -221,6 +231,8 @@ fn check_for_damage() {
 }
 
 pub fn dismiss_loss() { @loss = none }
+
+pub fn dismiss_warning() { @is_warning_dismissed = true }
 
 fn read_salvage() -> Salvage? { Salvage.of(try Storage.get(:local, save_key)) }
 

@@ -109,6 +109,37 @@ test "a dismissed warning comes back with each win that can't be saved" {
   expect tab.is_visible("Tess has the red coat!") and tab.is_visible(warning)
 }
 
+test "the warning stays until a save works, and then shows again at the next that doesn't" {
+  tab = open_tab("/")
+  tab.set_storage_full(true)
+  follow_hints(tab, 1)
+  wait(10m)
+  expect tab.is_visible(warning)
+  if each(false, true) { tab.click("Dismiss") }
+  tab.set_storage_full(false)
+  tab.click("Undo")
+  expect not tab.is_visible(warning)
+  tab.set_storage_full(true)
+  tab.click("Redo")
+  expect tab.is_visible(warning)
+}
+
+test "the warning is in the window, clear of the move's button, and can be dismissed over the album" {
+  set_time_limit(120s)
+  tab = open_tab("/")
+  tab.set_storage_full(true)
+  follow_hints(tab, 1)
+  tab.press("1")
+  for (width, height) in [(1280, 600), (320, 700), (390, 800)] {
+    tab.resize(width, height)
+    (bar, button) = (tab.bounding_box(css(".save-warning")), tab.bounding_box(css(".go")))
+    expect bar.y + bar.height == F64(height) and button.y + button.height <= bar.y
+  }
+
+  for step in ["Album", "Dismiss"] { tab.click(step) }
+  expect not tab.is_visible(warning) and tab.is_visible("The family album")
+}
+
 // Every chapter is a year short of a win, so that short sessions have many of them.
 const nearly_won = Progress {
   open_key: 1951,
