@@ -65,9 +65,50 @@ async function threeHousesOnEasyStreet(tab) {
   assert.deepEqual(await textsOf(tab, ".played .stars"), ["★★★", "★★☆", "☆☆☆"])
 }
 
+// Wherever stars show, their shapes say what a screen reader is told, and every word can be read.
+async function everyScreen(tab) {
+  const faults = []
+  async function look(screen, selector = "body") {
+    await textsOf(tab, selector)
+    const ratings = await tab.run(() =>
+      [...document.querySelectorAll("[aria-label$='of 3 stars']")].map(it => [it.ariaLabel, it.innerText]))
+    for (const [label, shapes] of ratings) {
+      const count = shape => shapes.split(shape).length - 1
+      if (label !== `${count("★")} of ${count("★") + count("☆")} stars`) faults.push(`${screen}: ${shapes} for ${label}`)
+    }
+    for (const text of await tab.run(faintTexts, selector)) faults.push(`${screen}: "${text}" is too faint`)
+  }
+
+  // Chapters and houses have each number of stars, and one story is damaged, for its notice.
+  await tab.visit("/")
+  await tab.run(save => localStorage.setItem("hand-me-down-coats", save), JSON.stringify({
+    records: [[1958, 1], [1965, 3], [1973, 9], [1982, -1], [1000001, 2], [1000002, 2], [1000003, 9], [1000004, null]]
+      .map(([key, best]) => [key, { moves: [], kept: [{ patch: 0 }], best }]),
+  }))
+  await tab.visit("/?street=easy-street&house=4")
+  await tab.click("Album")
+  await look("the album, from a house", ".album")
+  await tab.click("The Hartleys")
+  await tab.run(() => { Storage.prototype.setItem = () => { throw new DOMException("", "QuotaExceededError") } })
+  await tab.click("Patch", "Cora, 3 winters", ...winter)
+  await look("a lost story")
+  await tab.click("Undo")
+  for (const year of [1951, 1952, 1953]) {
+    await tab.click("Hint")
+    await look(`the hint for ${year}`)
+    await tab.click(...winter)
+  }
+  await look("a win")
+  await tab.click("Album")
+  await look("the album, from a chapter", ".album")
+  await tab.click("Close", "How to play")
+  await look("how to play", ".help")
+  assert.ok(faults.length === 0, [...new Set(faults)].join("\n"))
+}
+
 await withChromium(process.env.SITE, async openTab => {
   for (const scheme of ["light", "dark"]) {
-    for (const check of [oneStarForTheHartleys, threeHousesOnEasyStreet]) {
+    for (const check of [oneStarForTheHartleys, threeHousesOnEasyStreet, everyScreen]) {
       const tab = await openTab()
       await tab.send("Emulation.setEmulatedMedia", {
         features: [{ name: "forced-colors", value: "active" }, { name: "prefers-color-scheme", value: scheme }],
