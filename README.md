@@ -11,6 +11,7 @@ progress is kept in your browser. `?` shows the rules and the keys.
 
     stet run --watch    # serves it at http://127.0.0.1:8080, with Node 22.15 or later
     stet test           # runs the tests, a few of which need Chromium
+    stet test --scripts # also tries the built page in high contrast, with Node and Chromium
     stet prove          # proves the claims
     stet release        # writes the site to site/dist
 
@@ -38,6 +39,9 @@ ever costs a star.
 - While a story is under way, only a hint says that it's lost, since that gives the puzzle away.
 
 **Hints cost no stars.** Stars count only the coats bought.
+
+**An earned star is solid, and an unearned one is an outline,** wherever they show, so they differ in
+high contrast too. There the open chapter's photo has a thick border, and the theme's own colors.
 
 **A damaged save.** Damage to one chapter's save never costs another chapter's years or stars, when
 the save can be taken apart into chapters.
@@ -286,6 +290,8 @@ These hold for any family and any coats, and not only the eight in the album.
   back frame by frame.
 - That a damaged save is taken apart rightly, that the notice names the right families, and that the
   damaged text is set aside. Saves are drawn with any of the chapters damaged, in several ways.
+- That in forced colors, light and dark, each screen's stars have the right shapes and its words have
+  a contrast of 4.5. That leaves out the words in pictures. A script emulates it in Chromium.
 - All else that the page shows and saves: the sentences, the arrows, the growth charts, the buttons
   that go back and redo, the marks and facts on the "For" buttons, the Album's list, the keys,
   when "Copy my stars" is disabled, reloading, two tabs and a phone's width.

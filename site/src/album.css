@@ -25,3 +25,8 @@ h2 { margin: 0; font-size: 1.5rem; }
 .photo b { font-family: var(--font-heading); font-size: 1rem; line-height: 1.2; }
 .facts { display: flex; flex-wrap: wrap; align-items: center; justify-content: space-between; font-size: 1.15rem; }
 .facts small { color: var(--muted-foreground); font-size: 0.8rem; }
+
+/* The look takes the open photo out of forced colors, and gives it text that only suits Highlight. */
+@media (forced-colors: active) {
+  .photo[aria-current="true"] { forced-color-adjust: auto; padding: 5px; border: 4px solid Highlight; color: ButtonText; }
+}

@@ -43,3 +43,8 @@ button[aria-pressed="true"] {
 @media (max-width: 380px) {
   .facts { font-size: 0.625rem; }
 }
+
+/* The look takes a chosen tile out of forced colors, so its own have to be strong enough. */
+@media (forced-colors: active) {
+  .tile[aria-pressed="true"] small { color: inherit; }
+}
