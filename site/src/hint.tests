@@ -1,6 +1,6 @@
-import test_tabs { css, open_tab }
+import test_tabs { BoundingBox, BrowserTab, css, open_tab }
 import ./chapters { chapters }
-import ./steps { buy, buy_for_ada, go, patch }
+import ./steps { buy, buy_for_ada, go, open_chapter, patch }
 
 with test_tabs
 
@@ -71,4 +71,39 @@ test "a story in which everyone is still warm can be lost, and she finds the yea
   }
 
   expect tab.is_visible("Nobody was ever cold, and you bought 3 coats. It can be done with 2.")
+}
+
+fn scrolled(tab: BrowserTab) -> F64 { -tab.bounding_box(css(".page")).y }
+
+fn scroll_to(tab: BrowserTab, top: F64) { tab.scroll_by(css("html"), 0.0, top - scrolled(tab)) }
+
+fn is_in_window(box: BoundingBox, height: Int) -> Bool {
+  box.y >= 0.0 and box.y + box.height <= F64(height)
+}
+
+test "a hint is in view on a phone that's held sideways, and a large window doesn't scroll" {
+  set_time_limit(120s)
+  (width, height) = each((844, 390), (1280, 900))
+  tab = open_tab("/")
+  tab.resize(width, height)
+  tab.click("Hint")
+  expect tab.texts(css(".hint p"))
+    == ["Try this, dear. Ada gets a new brown 9. You can finish with 1 coat bought."]
+  expect is_in_window(tab.bounding_box(css(".hint p")), height)
+  expect (scrolled(tab) == 0.0) == (height == 900)
+}
+
+test "on a phone that's held sideways, her way back can be pressed without scrolling" {
+  set_time_limit(120s)
+  tab = open_tab("/")
+  tab.resize(844, 390)
+  open_chapter(tab, "The Okafors")
+  for step in [Text("For Emeka"), "blue", css("[aria-label=Size] b", text: "7")] { tab.click(step) }
+  go(tab, buy)
+  scroll_to(tab, 0.0)
+  tab.click("Hint")
+  expect tab.texts(css(".hint p")) == ["There’s no way through from here, dear. Try 1958 again"]
+  expect tab.bounding_boxes(css(".hint p, .hint button")).all(box => is_in_window(box, 390))
+  tab.click(css(".hint button"))
+  expect tab.is_visible("Autumn 1958")
 }
