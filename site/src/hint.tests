@@ -1,3 +1,4 @@
+import random
 import test_tabs { BoundingBox, BrowserTab, css, open_tab }
 import ./chapters { chapters }
 import ./steps { buy, buy_for_ada, go, open_chapter, patch }
@@ -106,4 +107,52 @@ test "on a phone that's held sideways, her way back can be pressed without scrol
   expect tab.bounding_boxes(css(".hint p, .hint button")).all(box => is_in_window(box, 390))
   tab.click(css(".hint button"))
   expect tab.is_visible("Autumn 1958")
+}
+
+// The portrait and the warning can each stay put while the page scrolls.
+fn is_in_sight(tab: BrowserTab, words: BoundingBox, height: Int) -> Bool {
+  is_in_window(words, height)
+    and not tab.bounding_boxes(css(".picture, .save-warning")).any(it => it.overlaps(words))
+}
+
+type Occasion = first_year | asked_again | acting_out | losing | lost
+
+test "in any window, however it's scrolled, a hint is in sight and only scrolls if it must" {
+  set_time_limit(4m)
+  is_full = each(false, true)
+  var rng = random.new(Int(is_full))
+
+  // Either the warning is at the foot of the window, or a link's notice is above the portrait.
+  tab = open_tab(if is_full { "/" } else { "/?stars=" })
+  tab.set_storage_full(is_full)
+  for (width, height) in [
+    (320, 320), (320, 600), (600, 600), (844, 390), (1060, 700), (1061, 320),
+  ] {
+    tab.resize(width, height)
+    for occasion in Occasion.all {
+      keys = match occasion {
+        :first_year => "hwu"
+        :asked_again => "hwuh"
+        :acting_out => "hw"
+        :losing => "p3w"
+        :lost => "p3ww"
+      }
+
+      for key in keys.chars { tab.press("{key}") }
+      scroll_to(tab, F64([0, rng.below(300), 200 + rng.below(500), 5000][rng.below(4)]))
+      before = scrolled(tab)
+      if before == 0.0 and rng.below(2) == 0 { tab.click("Hint") } else { tab.press("h") }
+
+      words = tab.bounding_box(css(".hint p"))
+      expect is_in_sight(tab, words, height)
+      expect tab.is_visible(css(".hint button")) == (occasion is :losing | :lost)
+      expect not tab.bounding_boxes(css(".sheet")).any(it => it.overlaps(words))
+      if scrolled(tab) != before {
+        scroll_to(tab, before)
+        expect not is_in_sight(tab, tab.bounding_box(css(".hint p")), height)
+      }
+
+      tab.press("u")
+    }
+  }
 }
