@@ -40,6 +40,10 @@ ever costs a star.
 
 **Hints cost no stars.** Stars count only the coats bought.
 
+**A hint is always in sight.** After Hint, by button or key, all of Grandmother's words and any "Try
+1958 again" are in view and uncovered, in any window from 320 by 320 up. The page only scrolls if they
+wouldn't be.
+
 **An earned star is solid, and an unearned one is an outline,** wherever they show, so they differ in
 high contrast too. There the open chapter's photo has a thick border, and the theme's own colors.
 
@@ -290,6 +294,7 @@ These hold for any family and any coats, and not only the eight in the album.
   back frame by frame.
 - That a damaged save is taken apart rightly, that the notice names the right families, and that the
   damaged text is set aside. Saves are drawn with any of the chapters damaged, in several ways.
+- That a hint is in sight and only scrolls the page if it must, in six windows at random scrolls.
 - That in forced colors, light and dark, each screen's stars have the right shapes and its words have
   a contrast of 4.5. That leaves out the words in pictures. A script emulates it in Chromium.
 - All else that the page shows and saves: the sentences, the arrows, the growth charts, the buttons

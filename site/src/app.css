@@ -47,4 +47,7 @@ main {
 /* On a phone the portrait stays in sight, so that a move can be watched from its button. */
 @media (max-width: 600px) and (min-height: 600px) {
   .picture { position: sticky; top: 0; z-index: 1; padding: 4px 0; background: var(--paper); }
+
+  /* The goal is as wide as the portrait, so this is the portrait's height. */
+  .goal { container-type: inline-size; --portrait-cover: calc(100cqw * 570 / 1000 + 8px); }
 }

@@ -61,7 +61,7 @@ fn run(shortcut: Shortcut) {
     :cousin(rank) => play.choose_cousin(rank)
     :kind(kind) => play.choose_kind(kind)
     :make_move => if play.showing is none { play.make_move() } else { play.skip_ahead() }
-    :hint => play.ask_grandmother()
+    :hint => hint.ask()
     :undo => play.undo()
     :redo => play.redo()
     :help => @is_help_open = true
@@ -104,7 +104,7 @@ view TopBar() {
         label="Hint"
         icon={icons.lightbulb}
         disabled={play.game.ending == :won}
-        on.click={play.ask_grandmother()}
+        on.click={hint.ask()}
       />
       <Tool label="Undo" icon={icons.undo_2} disabled={@is_unplayed} on.click={play.undo()}/>
       <Tool label="Redo" icon={icons.redo_2} disabled={not play.can_redo} on.click={play.redo()}/>

@@ -9,3 +9,7 @@
 }
 svg { flex: none; width: 40px; }
 p { margin: 0; line-height: 1.3; }
+
+/* What stays at the window's top or foot mustn't cover her words. */
+p { scroll-margin-block: var(--portrait-cover, 0px) var(--warning-height); }
+.hint { scroll-margin-block: calc(var(--portrait-cover, 0px) + 8px) calc(var(--warning-height) + 8px); }
