@@ -1,6 +1,7 @@
 import test_tabs { BrowserTab, becomes_true, css, open_tab }
 import ./steps {
-  album_stars, bring_down_for_bert, buy, buy_for_ada, go, open_chapter, patch_for_bert, worn,
+  album_stars, bring_down, bring_down_for_bert, buy, buy_for_ada, go, open_chapter, patch,
+  patch_for_bert, worn,
 }
 
 type Step = play(coat: Bool) | redo | back(years: u8)
@@ -72,6 +73,34 @@ test "any other move drops the kept years" with test_tabs {
   tab.click("Undo")
   tab.click("Redo")
   expect tab.is_visible("Autumn 1952") and worn(tab)[0] == "brown 10" and tab.is_disabled("Redo")
+}
+
+// The attic of 538 Easy Street starts with two of "yellow 7, 3 winters".
+fn give_carla_a_twin(tab: BrowserTab, place: Int) {
+  tab.click("Attic")
+  tab.click(css(".tile:nth-child({place})[aria-label='yellow 7, 3 winters']"))
+  tab.click("For Carla")
+  go(tab, bring_down)
+}
+
+test "bringing down the twin of Redo's coat keeps the later years, and they redo to the same story"
+    with test_tabs {
+  tab = open_tab("/?street=easy-street&house=538")
+  give_carla_a_twin(tab, 1)
+  for step in ["Patch", "Carla, 2 winters"] { tab.click(step) }
+  go(tab, patch)
+  before = tab.screen()
+
+  tab.click("Start over")
+  give_carla_a_twin(tab, 2)
+  expect not tab.is_disabled("Redo")
+  tab.click("Redo")
+  expect tab.texts(css(".diary span"))[1] == "Carla’s yellow 7 is patched to last 6 winters."
+  expect tab.is_visible("Carla and Lucy shivered all through 1976.") and tab.screen() == before
+
+  for step in ["Start over", "For Carla"] { tab.click(step) }
+  go(tab, buy)
+  expect tab.is_disabled("Redo")
 }
 
 test "every way back from a win can be redone, to the same page and stars" with test_tabs {
