@@ -1,5 +1,6 @@
 // A chapter's moves: those that stand, and those that were taken back and can be redone.
 import ./game { Move }
+import ./wardrobe { CoatId, Rank, Wardrobe }
 
 // `kept` has the earliest year first.
 pub data History { moves: List<Move> = [], kept: List<Move> = [] }
@@ -13,7 +14,7 @@ pub fn History.back_to(self, turn: Int) -> History {
   History { moves: @moves[..turn], kept: @moves[turn..] + @kept }
 }
 
-// Adds a year, whether it's redone or played by hand.
+// Adds a year with exactly that move.
 pub fn History.after(self, move: Move) -> History {
   claim result.moves == @moves + [move]
   claim if @kept.first() == move {
@@ -23,6 +24,32 @@ pub fn History.after(self, move: Move) -> History {
   }
 
   History { moves: @moves + [move], kept: if @kept.first() == move { @kept[1..] } else { [] } }
+}
+
+// Adds a year that's played by hand, from that wardrobe. If it takes the twin of the coat in Redo's
+// move, it's Redo's move that's played, since the later years may name that coat.
+pub fn History.after_choosing(self, move: Move, wardrobe: Wardrobe) -> History {
+  claim if @kept.first() is some(next) and (move == next or is_with_twin(move, next, wardrobe)) {
+    result.moves == @moves + [next] and result.kept == @kept[1..]
+  } else {
+    result.moves == @moves + [move] and result.kept.is_empty()
+  }
+
+  @after(move)
+}
+
+// The moves do the same thing to two coats in the attic that are alike in every way.
+spec fn is_with_twin(move: Move, other: Move, wardrobe: Wardrobe) -> Bool {
+  any a: CoatId {
+    any b: CoatId {
+      wardrobe.attic().has(a)
+        and wardrobe.attic().has(b)
+        and wardrobe.coats[a] == wardrobe.coats[b]
+        and ((move == :patch(a) and other == :patch(b)) or any rank: Rank {
+          move == :bring_down(a, rank) and other == :bring_down(b, rank)
+        })
+    }
+  }
 }
 
 // `after` is what that many Redos make of `before`, each playing the earliest kept year.

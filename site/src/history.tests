@@ -1,8 +1,15 @@
 import test_tabs { BrowserTab, becomes_true, css, open_tab }
+import ./coats { Coat }
+import ./family { Family }
+import ./game { Game }
+import ./sample { coat, sample }
+import ./search { legal_moves }
 import ./steps {
   album_stars, bring_down, bring_down_for_bert, buy, buy_for_ada, go, open_chapter, patch,
   patch_for_bert, worn,
 }
+import ./story { Entry }
+import ./words { headline }
 
 type Step = play(coat: Bool) | redo | back(years: u8)
 
@@ -28,6 +35,50 @@ test "a history follows a plain model" (steps: List<Step>) {
     }
 
     expect history.moves == line[..standing] and history.kept == line[standing..]
+  }
+}
+
+// The others each differ from the first in one way, and the last is like the one that Cat has on.
+type Spare = plain | other_color | other_size | other_winters | patched | like_a_worn_one
+type Spares = List<Spare> where it.size <= 5
+
+fn Spare.coat(self) -> Coat {
+  match self {
+    :plain => coat(:blue, 7, 3)
+    :other_color => coat(:yellow, 7, 3)
+    :other_size => coat(:blue, 6, 3)
+    :other_winters => coat(:blue, 7, 2)
+    :patched => Coat { ..coat(:blue, 7, 3), patches: 1 }
+    :like_a_worn_one => coat(:yellow, 6, 3)
+  }
+}
+
+// The diary's line, what each cousin then wears, and what's in the attic, whichever hooks it's on.
+fn looks_of(family: Family, move: Move) -> (Text, List<Coat>, List<Coat>) {
+  entry = Entry.of(family, Game(family), move)
+  wardrobe = entry.after.wardrobe
+  attic = wardrobe.attic().map(id => wardrobe.coats[id])
+  (
+    headline(family, entry),
+    wardrobe.worn.map(id => wardrobe.coats[id]),
+    attic.sorted_by(it => (Int(it.color), it.size, it.winters, it.patches)),
+  )
+}
+
+test "the kept years stay exactly when the chosen move looks the same as Redo's" (spares: Spares) {
+  family = Family { ..sample(), attic: (spares + [:plain]).map(it => it.coat()) }
+  moves = legal_moves(family, Game(family)).map(((move, _)) => (move, looks_of(family, move)))
+  for (redone, redone_looks) in moves {
+    history = History { kept: [redone, :patch(5)] }
+    for (chosen, looks) in moves {
+      expected = if looks == redone_looks {
+        History { moves: [redone], kept: [:patch(5)] }
+      } else {
+        History { moves: [chosen] }
+      }
+
+      expect history.after_choosing(chosen, family.wardrobe()) == expected
+    }
   }
 }
 

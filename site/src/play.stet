@@ -116,7 +116,7 @@ pub fn choose_coat(id: CoatId) {
 pub fn make_move() {
   :ready(ready) = @forecast else return
   entry = copy ready
-  if set_moves(@history.after(entry.move)) { act_out(entry) }
+  if set_moves(@history.after_choosing(entry.move, @game.wardrobe)) { act_out(entry) }
 }
 
 action act_out(entry: Entry) {
