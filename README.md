@@ -29,6 +29,9 @@ ever costs a star.
   is kept.
 - Making by hand the very move that Redo would make keeps the later years, and any other move drops
   them all. Choosing a move without playing it, or asking for a hint, drops nothing.
+- Twins are attic coats with the same color, size, winters and patches. Bringing down or patching the
+  twin of the coat in Redo's move counts as that very move, so it's Redo's coat that leaves its hook or
+  gets the patch, and the later years redo to the same story.
 - Each chapter's kept years are saved with it, so they outlast a reload, and all tabs agree on them.
 
 **A lost story.** The year that a lost story offers can be won, and no later year of that story can.
@@ -201,8 +204,9 @@ These hold for any family and any coats, and not only the eight in the album.
 - A story is its saved moves, played in order from the family's own coats, up to the first that's
   refused. A forecast is the chosen move, played in the same way.
 - Going back to a year keeps every move from there on, in order, ahead of those that were kept
-  already. Playing the earliest kept move keeps the rest, and any other move drops them. So going
-  back and then redoing as many years gives the same moves, both standing and kept.
+  already. Choosing the earliest kept move, or the same with its coat's twin, plays that move and
+  keeps the rest. Any other move is played as it was chosen, and drops them. Going back and then
+  redoing as many years gives the same moves, both standing and kept.
 - Saving moves, standing and kept, changes only their chapter or house, and never makes its best
   score worse. They're saved exactly when the save hasn't changed since the page last showed it.
 - Once a damaged save has been taken apart, each story that could be read, and is the only one for
@@ -294,6 +298,7 @@ These hold for any family and any coats, and not only the eight in the album.
   back frame by frame.
 - That a damaged save is taken apart rightly, that the notice names the right families, and that the
   damaged text is set aside. Saves are drawn with any of the chapters damaged, in several ways.
+- That the kept years stay exactly when the chosen move gives the same diary line and coats as Redo's.
 - That a hint is in sight and only scrolls the page if it must, in six windows at random scrolls.
 - That in forced colors, light and dark, each screen's stars have the right shapes and its words have
   a contrast of 4.5. That leaves out the words in pictures. A script emulates it in Chromium.

@@ -35,7 +35,19 @@ pub fn History.after_choosing(self, move: Move, wardrobe: Wardrobe) -> History {
     result.moves == @moves + [move] and result.kept.is_empty()
   }
 
-  @after(move)
+  next = @kept.first() else return @after(move)
+  is_redo = match (move, next) {
+    (:patch(a), :patch(b)) => are_twins(a, b, wardrobe)
+    (:bring_down(a, cousin), :bring_down(b, other)) => cousin == other and are_twins(a, b, wardrobe)
+    else => false
+  }
+
+  @after(if is_redo { next } else { move })
+}
+
+fn are_twins(a: CoatId, b: CoatId, wardrobe: Wardrobe) -> Bool {
+  attic = wardrobe.attic()
+  attic.has(a) and attic.has(b) and wardrobe.coats[a] == wardrobe.coats[b]
 }
 
 // The moves do the same thing to two coats in the attic that are alike in every way.

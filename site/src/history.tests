@@ -154,6 +154,21 @@ test "bringing down the twin of Redo's coat keeps the later years, and they redo
   expect tab.is_disabled("Redo")
 }
 
+// Both of 855 Steep Hill's blue 10s have holes, so only the one that's patched can be brought down.
+test "patching the twin of Redo's coat keeps a later year that needs the patch" with test_tabs {
+  tab = open_tab("/")
+  tab.store(
+    :local,
+    "hand-me-down-coats",
+    `{"open_year":3000855,"records":[[3000855,{"moves":[],"kept":[{"patch":6},{"bring_down":[6,0]}]}]]}`,
+  )
+  tab.click("Patch")
+  tab.click(css("[aria-label=Attic] .tile:first-child"))
+  go(tab, patch)
+  tab.click("Redo")
+  expect tab.texts(css(".diary span"))[1].starts_with("Amir gets the blue 10 from the attic.")
+}
+
 test "every way back from a win can be redone, to the same page and stars" with test_tabs {
   (way, years) = each(("Undo", 1), ("Go back to 1952", 2), ("Start over", 3), ("Play it again", 3))
   tab = hartleys_won()

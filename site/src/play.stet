@@ -114,9 +114,10 @@ pub fn choose_coat(id: CoatId) {
 }
 
 pub fn make_move() {
-  :ready(ready) = @forecast else return
-  entry = copy ready
-  if set_moves(@history.after_choosing(entry.move, @game.wardrobe)) { act_out(entry) }
+  :ready(entry) = @forecast else return
+  if set_moves(@history.after_choosing(entry.move, @game.wardrobe)) {
+    act_out(@story.entries.last() else panic("the move was just made"))
+  }
 }
 
 action act_out(entry: Entry) {
