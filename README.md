@@ -51,7 +51,8 @@ wouldn't be.
 high contrast too. There the open chapter's photo has a thick border, and the theme's own colors.
 
 **A damaged save.** Damage to one chapter's save never costs another chapter's years or stars, when
-the save can be taken apart into chapters.
+the save can be taken apart into chapters. The exception is damage that gives two stories the same year
+or address: both are lost, though one of them wasn't touched.
 
 - A chapter with anything unreadable in it starts afresh, with no stars, and a notice names each
   such family. If the save can't be taken apart at all, the album starts empty, and the notice says
@@ -115,6 +116,8 @@ street's lowest house that hasn't been won. A win offers the same, unless the wh
   visitor's own progress. Like opening it from the Album, that takes the browser's other tabs along.
 - An address that doesn't exist, typed or linked, gets a sentence and changes nothing. A link's
   sentence stays until it's dismissed. " 007 " is house 7.
+- A house's link with its number cut short opens another house, with no notice: `house=123` without
+  its last character opens number 12.
 - A reload stays with the family that was being played, since a link is taken out of the address bar
   once it has been followed.
 
@@ -135,10 +138,8 @@ until a chapter or a house has a star. These must always hold:
 - A link that's cut short, wherever the cut falls, changes nothing.
 - The link has at most 2,000 characters, and carries no moves.
 
-**A link never takes a star away.** The ticket says that it gives each story "the stars that it had
-when the link was copied", but no link may cost a story its stars (see "The neighbors"). So each
-chapter and house keeps the higher of its own stars and the link's. An old link is harmless, and a
-link each way leaves two browsers with the same stars.
+**A link never takes a star away.** Each chapter and house keeps the higher of its own stars and the
+link's. An old link is harmless, and a link each way leaves two browsers with the same stars.
 
 - Opening it changes no story's years, standing or kept, and the family that was open stays open.
   The link leaves the address bar, whether or not it could be read.
@@ -268,9 +269,9 @@ These hold for any family and any coats, and not only the eight in the album.
 - They don't cover how the page joins the proved parts together. That includes which move the
   player's choices or Redo make, which year a button goes back to, which moves and score are saved,
   that opening a story saves nothing else, and how a code gets into a link and out of it.
-- They don't say that the browser keeps a save. If its storage is full or blocked, the page says
-  that it couldn't save, and new moves and stars, even carried ones, last only until a reload. If two
-  tabs save within milliseconds, one save may be lost with no warning.
+- They don't say that the browser keeps a save. What it refuses lasts only until a reload, unless a
+  later save works (see "When the browser won't save"). If two tabs save within milliseconds, one save
+  may be lost with no warning. A browser that's killed can lose its latest play, also with no warning.
 
 ## What's only tested
 
