@@ -1,7 +1,8 @@
 // Serves a built site, and drives Chromium over its debugging pipe.
 import { spawn } from "node:child_process"
 import { once } from "node:events"
-import { existsSync, mkdtempSync, readFileSync, rmSync } from "node:fs"
+import { existsSync, mkdtempSync, readFileSync } from "node:fs"
+import { rm } from "node:fs/promises"
 import { createServer } from "node:http"
 import { tmpdir } from "node:os"
 import { delimiter, extname, join } from "node:path"
@@ -64,10 +65,11 @@ export async function withChromium(site, work) {
   try {
     await work(openTab)
   } finally {
-    child.kill()
+    // Asking it to close, and not killing it, ends its other processes before their folder goes.
+    child.stdio[3].write(JSON.stringify({ id: ++lastId, method: "Browser.close" }) + "\0")
     await exited
     server.close()
-    rmSync(profile, { recursive: true, force: true, maxRetries: 10 })
+    await rm(profile, { recursive: true, force: true, maxRetries: 10 })
   }
 }
 
