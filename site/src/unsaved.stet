@@ -13,26 +13,22 @@ pub fn Unsaved.caught_up(self, newest: Progress) -> Unsaved {
   // Saving what's shown then costs the other tab no year, and neither tab a star.
   claim if newest != @saved {
     result.saved == newest and result.shown.open_key == newest.open_key and every key: Int {
-      result.shown.record_of(key) == with_better_score(newest.record_of(key), @score_of(key))
+      (theirs, best) = (newest.record_of(key), @shown.record_of(key).best)
+      result.shown.record_of(key)
+        == if best == @saved.record_of(key).best { theirs } else { with_better_score(theirs, best) }
     }
   }
 
   if newest == @saved { return self }
   var shown = newest
-  for key, _ in @shown.records {
-    if @score_of(key) is some(score) {
+  for key, mine in @shown.records {
+    if mine.best is some(score) and mine.best != @saved.record_of(key).best {
       edit record = shown.records.get_or_insert(key, Record {})
       record.best = min(score, record.best else score)
     }
   }
 
   Unsaved { shown, saved: newest }
-}
-
-// A story's best score, if that's among the changes that were refused.
-fn Unsaved.score_of(self, key: Int) -> Size? {
-  best = @shown.record_of(key).best
-  if best == @saved.record_of(key).best { none } else { best }
 }
 
 spec fn with_better_score(record: Record, score: Size?) -> Record {
