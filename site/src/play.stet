@@ -1,4 +1,5 @@
 // The game that's on the page. Only the functions here change it.
+import json
 import storage
 import ./advice { Advice, advise }
 import ./chapters { Chapter, chapters }
@@ -34,7 +35,7 @@ live saved = storage.slot(
 // So this stands in for its value until a save works again.
 var unsaved: Unsaved? = none
 
-// That takes a watch of its own, and so does telling one damaged text from another.
+// The slot can't tell one damaged text from another, and it doesn't keep `unsaved` up to date.
 live other_tabs = storage.watch(save_key, on.outside_change: check_storage())
 
 // What the latest damage has cost, until the player dismisses it.
@@ -196,13 +197,13 @@ pub fn catch_up() {
 fn save<R: Owned>(make_change: pure fn(edit Progress) -> R) -> R {
   check_storage()
   outcome = if @unsaved is none { @saved.change(make_change) } else { save_again(make_change) }
-  @unsaved = if @saved.has_failed {
-    Unsaved { shown: @saved.value, saved: read_progress() else Progress {} }
+  if @saved.has_failed {
+    @unsaved = Unsaved { shown: @saved.value, saved: read_progress() else Progress {} }
   } else {
-    none
+    @unsaved = none
+    @is_warning_dismissed = false
   }
 
-  if @unsaved is none { @is_warning_dismissed = false }
   outcome
 }
 
@@ -237,9 +238,10 @@ pub fn dismiss_warning() { @is_warning_dismissed = true }
 
 fn read_salvage() -> Salvage? { Salvage.of(try Storage.get(:local, save_key)) }
 
-// What a new tab would find. It's none if nothing is saved.
+// What a new tab would find, once the save has been checked for damage. It's none if there's no
+// save.
 fn read_progress() -> Progress? {
-  read_whole(try Storage.get(:local, save_key)) else @salvage?.progress
+  @salvage?.progress else json.try_decode<Progress>(try Storage.get(:local, save_key))
 }
 
 // Drops whatever belonged to the position that was showing before.
