@@ -1,5 +1,7 @@
 import test_tabs { BrowserTab, becomes_true, css, open_tab }
-import ./steps { album_stars, bring_down, buy, buy_for_ada, go, patch, win_at_par, worn }
+import ./steps {
+  album_stars, bring_down, buy, buy_for_ada, go, patch, save_in, win_at_par, worn, write_save,
+}
 
 with test_tabs
 
@@ -73,9 +75,8 @@ test "a move in one tab shows in another, and clears what that one was choosing"
 
 test "a damaged save leaves a game that can be played" {
   tab = open_tab("/")
-  tab.store(
-    :local,
-    "hand-me-down-coats",
+  write_save(
+    tab,
     each(
       "nonsense",
       `{"open_year":7,"records":[[1951,{"moves":[{"patch":99}]}]]}`,
@@ -111,9 +112,9 @@ test "another tab can open a short chapter while this one acts out a long one" {
 test "a move that's made before another tab's save is heard of doesn't replace that tab's years" {
   tab = open_tab("/")
   tab.click("For Ada")
-  tab.store(:local, "hand-me-down-coats", two_years, is_heard: false)
+  write_save(tab, two_years, is_heard: false)
   tab.click(buy)
-  expect tab.stored(:local, "hand-me-down-coats") == two_years
+  expect save_in(tab) == two_years
   expect tab.is_visible("Autumn 1953")
 }
 
@@ -122,9 +123,9 @@ test "a year isn't acted out over a chapter that another tab has just opened" {
   tab.click("Album")
   tab.click("The Riveras")
   for key in "hwwhwwhwwhwwh".chars { tab.press("{key}") }
-  saved = tab.stored(:local, "hand-me-down-coats") else panic("nothing was saved")
+  saved = save_in(tab) else panic("nothing was saved")
   in_hartleys = saved.replace(`"open_year":2014`, `"open_year":1951`)
-  tab.store(:local, "hand-me-down-coats", in_hartleys, is_heard: false)
+  write_save(tab, in_hartleys, is_heard: false)
   tab.press("w")
   expect tab.is_visible("Autumn 1951")
   expect worn(tab) == ["red 8", "blue 9", "green 7", "yellow 6", "green 2"]
@@ -133,7 +134,7 @@ test "a year isn't acted out over a chapter that another tab has just opened" {
 // Each button that changes the saved moves is tried against each kind of change in another tab.
 test "a tab that's behind leaves the save as it is, and catches up" {
   tab = open_tab("/")
-  tab.store(:local, "hand-me-down-coats", two_years)
+  write_save(tab, two_years)
   for step in ["Attic", "yellow 10, 6 winters", "For Bert"] { tab.click(step) }
 
   // The other tab has played differently, gone back, gone on to win, or opened another chapter.
@@ -143,15 +144,15 @@ test "a tab that's behind leaves the save as it is, and catches up" {
     `{"records":[[1951,{"moves":[{"buy":[0,"brown",9]},{"patch":0},{"bring_down":[6,1]}],"best":1}]]}`,
     `{"open_year":1982,"records":[[1951,{"moves":[{"buy":[0,"brown",9]},{"patch":0}]}]]}`,
   )
-  tab.store(:local, "hand-me-down-coats", saved, is_heard: false)
+  write_save(tab, saved, is_heard: false)
   tab.click(each(bring_down, "Undo", "Start over", "Go back to 1952"))
-  expect tab.stored(:local, "hand-me-down-coats") == saved
+  expect save_in(tab) == saved
   expect tab.screen() == open_tab("/").screen()
 }
 
 test "in a tab that's behind, Redo leaves the save as it is, and catches up" {
   tab = open_tab("/")
-  tab.store(:local, "hand-me-down-coats", two_years)
+  write_save(tab, two_years)
   tab.click("Start over")
 
   // The other tab has redone a year, or has kept different years, or none.
@@ -160,9 +161,9 @@ test "in a tab that's behind, Redo leaves the save as it is, and catches up" {
     `{"records":[[1951,{"moves":[],"kept":[{"buy":[0,"brown",10]}]}]]}`,
     `{"records":[[1951,{"moves":[]}]]}`,
   )
-  tab.store(:local, "hand-me-down-coats", saved, is_heard: false)
+  write_save(tab, saved, is_heard: false)
   tab.click("Redo")
-  expect tab.stored(:local, "hand-me-down-coats") == saved
+  expect save_in(tab) == saved
   expect tab.screen() == open_tab("/").screen()
 }
 

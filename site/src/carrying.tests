@@ -5,17 +5,15 @@ import ./links { Copier }
 import ./progress { Progress, Record }
 import ./steps {
   address, album_stars, bring_down, buy, buy_for_ada, copy_stars, follow_hints, go, listed_houses,
-  open_house, open_next_house, street_stars, win_the_hartleys,
+  notices, open_house, open_next_house, save_in, set_aside_in, street_stars, win_the_hartleys,
+  write_save,
 }
 import ./tally { Tally, all_won }
 
 with test_tabs
 
-const key = "hand-me-down-coats"
 const carried = "Your stars have been carried over."
 const unread = "That link’s stars couldn’t be read. Copy it again."
-
-fn notices(tab: BrowserTab) -> List<Text> { tab.texts(css(".notice p")) }
 
 // It has two stars for the Hartleys, and three for 1 Easy Street.
 fn small_link() -> Text {
@@ -42,19 +40,19 @@ test "a link takes no star away, and opening it again changes nothing" {
   tab.visit(small_link())
   expect album_stars(tab) == ["3 of 24 stars"] and tab.is_visible("Pip has the red coat!")
   expect street_stars(tab) == ["3 stars", "0 stars", "0 stars"]
-  saved = tab.stored(:local, key)
+  saved = save_in(tab)
   tab.visit(small_link())
-  expect notices(tab) == [carried] and tab.stored(:local, key) == saved
+  expect notices(tab) == [carried] and save_in(tab) == saved
 }
 
 test "a link that's cut short changes nothing, even in the name of its stars" {
   set_time_limit(120s)
   link = small_link()
   tab = open_tab("/?street=middle-lane&house=7")
-  saved = tab.stored(:local, key)
+  saved = save_in(tab)
   for size in [1, 2, 3, 4, 5, 6, 7, 8, 9, 10, 16, 160, 1511, 1512, 1518, 1519] {
     tab.visit(link[..size])
-    expect tab.stored(:local, key) == saved and address(tab) == ["7 Middle Lane"]
+    expect save_in(tab) == saved and address(tab) == ["7 Middle Lane"]
     expect notices(tab) == if size >= "/?stars".size { [unread] } else { [] }
   }
 }
@@ -74,7 +72,7 @@ test "a tab that hasn't heard of carried stars doesn't save over them" {
   other = open_tab(small_link(), browser: "another")
   tab = open_tab("/")
   tab.click("For Ada")
-  tab.store(:local, key, other.stored(:local, key) else panic("no save"), is_heard: false)
+  write_save(tab, save_in(other) else panic("no save"), is_heard: false)
   tab.click(css(".go"))
   expect album_stars(tab) == ["2 of 24 stars"] and tab.is_visible("Autumn 1951")
 }
@@ -83,12 +81,12 @@ test "over a damaged save, a link keeps the sound stories, and one that's cut sh
   damaged = `{"records":[[1951,7],[1958,{"moves":[],"best":1}]]}`
   loss = "The saved story of the Hartleys couldn’t be read, so it starts afresh."
   tab = open_tab("/")
-  tab.store(:local, key, damaged, is_heard: false)
+  write_save(tab, damaged, is_heard: false)
   tab.visit(small_link()[..100])
-  expect notices(tab) == [loss, unread] and tab.stored(:local, key) == damaged
+  expect notices(tab) == [loss, unread] and save_in(tab) == damaged
 
   tab.visit(small_link())
-  expect notices(tab) == [loss, carried] and tab.stored(:local, "{key}.unread") == damaged
+  expect notices(tab) == [loss, carried] and set_aside_in(tab) == damaged
   tab.reload()
   expect notices(tab).is_empty() and album_stars(tab) == ["5 of 24 stars"]
 }
@@ -210,7 +208,7 @@ test "there's nothing to copy until a story is won" {
 test "with everything won, the link is short enough for a message, and carries it all" {
   set_time_limit(4m)
   desk = open_tab("/")
-  desk.store(:local, key, json.encode(all_won()))
+  write_save(desk, json.encode(all_won()))
   phone = open_tab(copy_stars(desk), browser: "phone")
   phone.click("Album")
   expect phone.is_visible("24 of 24 stars")
@@ -222,7 +220,7 @@ test "a tab that hasn't heard of another's win copies its stars too" {
   set_time_limit(120s)
   other = open_tab(desk_link(), browser: "another")
   tab = open_tab(small_link())
-  tab.store(:local, key, other.stored(:local, key) else panic("no save"), is_heard: false)
+  write_save(tab, save_in(other) else panic("no save"), is_heard: false)
   expect copy_stars(tab) == desk_link()
 }
 

@@ -6,6 +6,7 @@ import ./search { wander }
 import ./solver { cheapest_win }
 import ./steps {
   album_stars, bring_down_for_bert, buy, buy_for_ada, go, open_chapter, patch, patch_for_bert,
+  write_save,
 }
 import ./story { Story }
 
@@ -69,7 +70,7 @@ test "in every chapter, a lost story offers the latest year that can be won, as 
 
     var progress = Progress { open_key: family.first_year }
     progress.records[family.first_year] = Record { moves }
-    tab.store(:local, "hand-me-down-coats", json.encode(progress))
+    write_save(tab, json.encode(progress))
     expect becomes_true(1s, () => offer(tab) == ["Try {year} again"])
     tab.click("Hint")
     expect tab.texts(css(".hint button")) == offer(tab)

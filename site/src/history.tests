@@ -6,7 +6,7 @@ import ./sample { coat, sample }
 import ./search { legal_moves }
 import ./steps {
   album_stars, bring_down, bring_down_for_bert, buy, buy_for_ada, go, open_chapter, patch,
-  patch_for_bert, worn,
+  patch_for_bert, worn, write_save,
 }
 import ./story { Entry }
 import ./words { headline }
@@ -157,9 +157,8 @@ test "bringing down the twin of Redo's coat keeps the later years, and they redo
 // Both of 855 Steep Hill's blue 10s have holes, so only the one that's patched can be brought down.
 test "patching the twin of Redo's coat keeps a later year that needs the patch" with test_tabs {
   tab = open_tab("/")
-  tab.store(
-    :local,
-    "hand-me-down-coats",
+  write_save(
+    tab,
     `{"open_year":3000855,"records":[[3000855,{"moves":[],"kept":[{"patch":6},{"bring_down":[6,0]}]}]]}`,
   )
   tab.click("Patch")
@@ -207,11 +206,7 @@ test "one tab can redo what another took back" with test_tabs {
 
 test "a kept move that the rules refuse can't be redone" with test_tabs {
   tab = open_tab("/")
-  tab.store(
-    :local,
-    "hand-me-down-coats",
-    `{"records":[[1951,{"moves":[],"kept":[{"buy":[0,"brown",9]},{"patch":99}]}]]}`,
-  )
+  write_save(tab, `{"records":[[1951,{"moves":[],"kept":[{"buy":[0,"brown",9]},{"patch":99}]}]]}`)
   for _ in 0..2 { tab.press("r") }
   expect tab.is_visible("Autumn 1952") and tab.is_disabled("Redo")
 }

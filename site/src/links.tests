@@ -1,12 +1,11 @@
 import random
-import test_tabs { BrowserTab, becomes_true, css, open_tab }
+import test_tabs { becomes_true, css, open_tab }
 import ./steps {
-  address, album_stars, buy_for_ada, follow_hints, open_chapter, open_house, win_the_hartleys,
+  address, album_stars, buy_for_ada, follow_hints, notices, open_chapter, open_house, save_in,
+  win_the_hartleys, write_save,
 }
 
 with test_tabs
-
-const key = "hand-me-down-coats"
 
 test "a copied link opens the same family for anyone, with their own progress" {
   set_time_limit(120s)
@@ -74,10 +73,10 @@ test "a link to an address that doesn't exist gets a sentence, and changes nothi
 
   tab = open_tab("/")
   buy_for_ada(tab)
-  saved = tab.stored(:local, key)
+  saved = save_in(tab)
   tab.visit("/?{query}")
-  expect tab.texts(css(".notice p")) == ["That link doesn’t lead to a house. {sentence}"]
-  expect tab.is_visible("Autumn 1952") and tab.stored(:local, key) == saved
+  expect notices(tab) == ["That link doesn’t lead to a house. {sentence}"]
+  expect tab.is_visible("Autumn 1952") and save_in(tab) == saved
   tab.click("Dismiss")
   expect tab.count(css(".notice")) == 0
 }
@@ -93,11 +92,10 @@ test "a link that's opened in a new tab takes the first tab along, and keeps its
 
 test "a link that's opened over a damaged save keeps the sound stories, and the notice" {
   tab = open_tab("/")
-  tab.store(:local, key, `{"records":[[1951,{"moves":[],"best":1}],[1958,7]]}`, is_heard: false)
+  write_save(tab, `{"records":[[1951,{"moves":[],"best":1}],[1958,7]]}`, is_heard: false)
   tab.visit("/?street=easy-street&house=12")
   expect address(tab) == ["12 Easy Street"] and album_stars(tab) == ["3 of 24 stars"]
-  expect tab.texts(css(".notice p"))
-    == ["The saved story of the Okafors couldn’t be read, so it starts afresh."]
+  expect notices(tab) == ["The saved story of the Okafors couldn’t be read, so it starts afresh."]
 }
 
 // The stories differ in length, and the houses share a number or a street.

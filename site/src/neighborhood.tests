@@ -4,7 +4,7 @@ import ./chapters { Chapter }
 import ./neighbors { house_at }
 import ./steps {
   address, album_stars, buy_for_ada, follow_hints, listed_houses, open_chapter, open_house,
-  open_next_house, street_stars, win_the_hartleys, worn,
+  open_next_house, save_in, street_stars, win_the_hartleys, worn, write_save,
 }
 import ./visits { won_street }
 
@@ -35,7 +35,7 @@ test "a typed address opens its family, and the hints win it at par" {
 test "a number that's on no house gets a sentence, and changes nothing" {
   tab = open_tab("/")
   buy_for_ada(tab)
-  saved = tab.stored(:local, "hand-me-down-coats")
+  saved = save_in(tab)
   tab.click("Album")
   for (typed, sentence) in [
     ("0", "There’s no house 0. They’re numbered from 1 to 999."),
@@ -52,7 +52,7 @@ test "a number that's on no house gets a sentence, and changes nothing" {
   }
 
   tab.click("Close")
-  expect tab.is_visible("Autumn 1952") and tab.stored(:local, "hand-me-down-coats") == saved
+  expect tab.is_visible("Autumn 1952") and save_in(tab) == saved
 }
 
 // Returns the lowest such house on Easy Street.
@@ -120,7 +120,7 @@ test "on a first visit the next house is number 1, and its win offers number 2" 
 test "a win offers a lower house that was skipped, and none once the street is won" {
   set_time_limit(120s)
   tab = open_tab("/")
-  tab.store(:local, "hand-me-down-coats", json.encode(won_street(:easy, but: [5, 999])))
+  write_save(tab, json.encode(won_street(:easy, but: [5, 999])))
   open_house(tab, 999, "Easy Street")
   follow_hints(tab, 4)
   tab.click("Next house: 5 Easy Street")
@@ -163,7 +163,7 @@ test "the album lists the houses where a move was made, in order, to open again"
 test "with hundreds of houses, the list comes a page at a time, and can be searched" {
   set_time_limit(120s)
   tab = open_tab("/")
-  tab.store(:local, "hand-me-down-coats", json.encode(won_street(:steep)))
+  write_save(tab, json.encode(won_street(:steep)))
   tab.resize(320, 700)
   tab.click("Album")
   expect listed_houses(tab) == List.filled_by(25, at => Text("{at + 1} Steep Hill"))

@@ -1,29 +1,19 @@
 // What the page keeps of a damaged save, and what it says about the rest.
 import json
-import test_tabs { BrowserTab, becomes_true, css, open_blank_tab, open_tab, wait }
+import test_tabs { becomes_true, open_tab, wait }
 import ./chapters { chapters }
 import ./game { Game }
 import ./solver { cheapest_win }
 import ./steps {
-  address, album_stars, bring_down_for_bert, follow_hints, open_chapter, open_next_house,
-  street_stars, win_the_hartleys,
+  address, album_stars, bring_down_for_bert, follow_hints, notices, open_chapter, open_next_house,
+  open_with, save_in, set_aside_in, street_stars, win_the_hartleys, write_save,
 }
 
 with test_tabs
 
-const key = "hand-me-down-coats"
 const mauve = `{"records":[[1951,{"moves":[{"buy":[0,"brown",9]},{"patch":0}],"best":1}],[1958,{"moves":[{"buy":[0,"mauve",9]}],"best":2}]]}`
 const okafors_lost = "The saved story of the Okafors couldn’t be read, so it starts afresh."
 const album_lost = "The saved album couldn’t be read, so it starts empty."
-
-fn open_with(save: Str) -> BrowserTab {
-  tab = open_blank_tab()
-  tab.store(:local, key, save)
-  tab.visit("/")
-  tab
-}
-
-fn notices(tab: BrowserTab) -> List<Text> { tab.texts(css(".notice p")) }
 
 test "a wrong word in the Okafors' story leaves the Hartleys their years and stars" {
   tab = open_with(mauve)
@@ -36,7 +26,7 @@ test "a wrong word in the Okafors' story leaves the Hartleys their years and sta
   bring_down_for_bert(tab)
   tab.reload()
   expect tab.is_visible("Pip has the red coat!") and album_stars(tab) == ["3 of 24 stars"]
-  expect notices(tab).is_empty() and tab.stored(:local, "{key}.unread") == mauve
+  expect notices(tab).is_empty() and set_aside_in(tab) == mauve
 }
 
 test "a sound save opens with all of its stars, and no notice" {
@@ -60,7 +50,7 @@ test "the notice stays until it's dismissed, and the next move doesn't bring it 
   tab.click("Dismiss")
   bring_down_for_bert(tab)
   expect tab.is_visible("Pip has the red coat!") and notices(tab).is_empty()
-  expect tab.stored(:local, "{key}.unread") == mauve
+  expect set_aside_in(tab) == mauve
 }
 
 test "the notice names each family once, and mentions a story that's nobody's" {
@@ -74,29 +64,29 @@ test "the notice names each family once, and mentions a story that's nobody's" {
 
 test "damage that comes while the page is open costs no more, whether or not it's heard of" {
   tab = open_tab("/")
-  tab.store(:local, key, mauve, is_heard: each(true, false))
+  write_save(tab, mauve, is_heard: each(true, false))
   open_chapter(tab, "The Rossis")
   expect becomes_true(1s, () => notices(tab) == [okafors_lost])
   tab.reload()
   open_chapter(tab, "The Hartleys")
   expect tab.is_visible("Autumn 1953") and album_stars(tab) == ["3 of 24 stars"]
-  expect notices(tab).is_empty() and tab.stored(:local, "{key}.unread") == mauve
+  expect notices(tab).is_empty() and set_aside_in(tab) == mauve
 }
 
 test "a tab follows the save from one damaged text to another, and to none" {
   tab = open_with("nonsense")
-  tab.store(:local, key, mauve)
+  write_save(tab, mauve)
   expect becomes_true(1s, () => tab.is_visible("Autumn 1953") and notices(tab) == [okafors_lost])
-  tab.store(:local, key, none)
+  write_save(tab, none)
   expect becomes_true(1s, () => tab.is_visible("Autumn 1951"))
 }
 
 test "a tab that's behind a damaged save leaves it as it is, and catches up" {
   tab = open_with(mauve)
   shorter = mauve.replace(`,{"patch":0}`, "")
-  tab.store(:local, key, shorter, is_heard: false)
+  write_save(tab, shorter, is_heard: false)
   tab.click("Start over")
-  expect tab.is_visible("Autumn 1952") and tab.stored(:local, key) == shorter
+  expect tab.is_visible("Autumn 1952") and save_in(tab) == shorter
 }
 
 test "two tabs that open a damaged save go on with the same story" {
@@ -127,16 +117,16 @@ test "a damaged house starts afresh alone, and the notice names its address" {
   }
 
   expect street_stars(tab)[0] == "6 stars"
-  saved = tab.stored(:local, key) else panic("nothing was saved")
+  saved = save_in(tab) else panic("nothing was saved")
   damaged = saved.replace(`[1000002,{"moves":[{"`, `[1000002,{"moves":[{"un`)
-  tab.store(:local, key, damaged, is_heard: false)
+  write_save(tab, damaged, is_heard: false)
   tab.reload()
   expect notices(tab) == ["The saved story of 2 Easy Street couldn’t be read, so it starts afresh."]
   expect street_stars(tab)[0] == "3 stars" and album_stars(tab) == ["3 of 24 stars"]
   open_next_house(tab, "Easy Street")
   expect address(tab) == ["2 Easy Street"] and tab.is_visible("Year 1 of 4")
   follow_hints(tab, 1)
-  expect tab.stored(:local, "{key}.unread") == damaged
+  expect set_aside_in(tab) == damaged
 }
 
 test "the notice names each house once, after the chapters, and no house that doesn't exist" {

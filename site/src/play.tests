@@ -1,5 +1,5 @@
 import test_tabs { becomes_true, css, open_tab, wait }
-import ./steps { bring_down, go, buy, buy_for_ada, patch_for_bert, win_at_par, worn }
+import ./steps { bring_down, buy, buy_for_ada, go, patch_for_bert, win_at_par, worn }
 
 with test_tabs
 

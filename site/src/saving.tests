@@ -6,12 +6,14 @@ import ./chapters { chapters }
 import ./game { Game }
 import ./progress { Progress, Record }
 import ./solver { cheapest_win }
-import ./steps { album_stars, copy_stars, follow_hints, open_chapter, open_house, street_stars }
+import ./steps {
+  album_stars, copy_stars, follow_hints, open_chapter, open_house, save_in, set_aside_in,
+  street_stars, write_save,
+}
 import ./tally { Tally }
 
 with test_tabs
 
-const key = "hand-me-down-coats"
 const warning = "Your changes couldn't be saved on this device."
 
 fn win_easy_street_in_another_tab() {
@@ -58,7 +60,7 @@ test "unsaved years are saved once there's room, even if it was made by clearing
   follow_hints(tab, 1)
   tab.set_storage_full(true)
   follow_hints(tab, 2)
-  if each(false, true) { tab.store(:local, key, none) }
+  if each(false, true) { write_save(tab, none) }
   tab.set_storage_full(false)
   open_chapter(tab, "The Hartleys")
   tab.reload()
@@ -71,7 +73,7 @@ fn behind_with_an_unsaved_win(save: Str) -> BrowserTab {
   tab.set_storage_full(true)
   follow_hints(tab, 3)
   tab.set_storage_full(false)
-  tab.store(:local, key, save, is_heard: false)
+  write_save(tab, save, is_heard: false)
   tab
 }
 
@@ -80,8 +82,7 @@ test "an unsaved win's stars are saved by a move that only brings the tab up to 
   save = each(damaged, damaged.replace(",[1965,7]", ""))
   tab = behind_with_an_unsaved_win(save)
   tab.click("Undo")
-  expect story_in(tab) == (1958, 1)
-    and (tab.stored(:local, "{key}.unread") == save) == (save == damaged)
+  expect story_in(tab) == (1958, 1) and (set_aside_in(tab) == save) == (save == damaged)
   tab.reload()
   expect story_in(tab) == (1958, 1) and album_stars(tab) == ["5 of 24 stars"]
 }
@@ -149,8 +150,8 @@ const nearly_won = Progress {
   }),
 }
 
-fn saved_in(tab: BrowserTab) -> Progress {
-  json.try_decode<Progress>(tab.stored(:local, key) else panic("nothing is saved"))
+fn progress_in(tab: BrowserTab) -> Progress {
+  json.try_decode<Progress>(save_in(tab) else panic("nothing is saved"))
     else panic("the save is damaged")
 }
 
@@ -175,12 +176,12 @@ test "however storage fills and empties, two tabs save when they can, and cost e
   set_time_limit(4m)
   var rng = random.new(each(0..4)), is_full = false
   var sittings = [Sitting { tab: open_tab("/") }, Sitting { tab: open_tab("/") }]
-  for it in sittings { it.tab.store(:local, key, json.encode(nearly_won)) }
+  for it in sittings { write_save(it.tab, json.encode(nearly_won)) }
   steps = [Step.move, :move, :move, :open, :open, :copy_link, :fill_or_make_room]
   for _ in 0..40 {
     (here, step) = (rng.below(2), steps[rng.below(steps.size)])
     (tab, other) = (copy sittings[here].tab, copy sittings[1 - here].tab)
-    before = saved_in(tab)
+    before = progress_in(tab)
     match step {
       :fill_or_make_room => {
         is_full = not is_full
@@ -205,7 +206,7 @@ test "however storage fills and empties, two tabs save when they can, and cost e
     }
 
     // No saved star is lost, and saved years only change by being played.
-    after = saved_in(tab)
+    after = progress_in(tab)
     expect has_stars_of(after, before)
     for story, record in before.records {
       expect sittings[here].played.has(story)
@@ -238,7 +239,7 @@ test "stars that are won or carried over in any way are saved, or show with a wa
   set_time_limit(4m)
   var rng = random.new(each(0..4)), is_full = true
   tab = open_tab("/")
-  tab.store(:local, key, json.encode(nearly_won))
+  write_save(tab, json.encode(nearly_won))
   tab.set_storage_full(true)
   deeds = Deed.all[..] + [Deed.play, :play_and_dismiss, :undo, :redo, :open]
   for _ in 0..40 {
@@ -268,7 +269,7 @@ test "stars that are won or carried over in any way are saved, or show with a wa
       gained.records[story_in(tab).0] = Record { best: 0 }
     }
 
-    expect has_stars_of(saved_in(tab), gained) or tab.is_visible(warning)
+    expect has_stars_of(progress_in(tab), gained) or tab.is_visible(warning)
     expect is_full or not tab.is_visible(warning)
     dismiss_all(tab)
   }

@@ -1,5 +1,5 @@
 // The steps that several files of page tests share.
-import test_tabs { BrowserTab, becomes_true, css }
+import test_tabs { BrowserTab, becomes_true, css, open_blank_tab }
 
 pub const buy = "Buy it, and let winter come"
 pub const patch = "Patch it, and let winter come"
@@ -103,4 +103,26 @@ pub fn copy_stars(tab: BrowserTab) -> Text {
   expect link.size <= 2000
   ["http:" | "https:", "", _, query] = link.split('/').list() else panic("{link} isn't a link")
   "/{query}"
+}
+
+pub fn notices(tab: BrowserTab) -> List<Text> { tab.texts(css(".notice p")) }
+
+// People's saves are under this key, so the tests spell it for themselves.
+const save_key = "hand-me-down-coats"
+
+pub fn save_in(tab: BrowserTab) -> Text? { tab.stored(:local, save_key) }
+
+// The text of a damaged save, once another has taken its place.
+pub fn set_aside_in(tab: BrowserTab) -> Text? { tab.stored(:local, "{save_key}.unread") }
+
+// Saves as another tab would. The page may not have heard of that yet.
+pub fn write_save(tab: BrowserTab, save: Str?, is_heard: Bool = true) {
+  tab.store(:local, save_key, save, is_heard: is_heard)
+}
+
+pub fn open_with(save: Str) -> BrowserTab {
+  tab = open_blank_tab()
+  write_save(tab, save)
+  tab.visit("/")
+  tab
 }
