@@ -1,6 +1,7 @@
 import test_tabs { BrowserTab, becomes_true, css, open_tab }
 import ./steps {
-  album_stars, bring_down, buy, buy_for_ada, go, patch, save_in, win_at_par, worn, write_save,
+  album_stars, bring_down, buy, buy_for_ada, follow_hints_by_key, go, open_chapter, patch,
+  press_keys, save_in, win_hartleys_by_green_coat, worn, write_save,
 }
 
 with test_tabs
@@ -25,7 +26,7 @@ test "the album keeps the best win, through an undo and a costlier one" {
   expect tab.count(css(".ending .earned")) == 2 and album_stars(tab) == ["2 of 24 stars"]
 
   tab.click("Play it again")
-  win_at_par(tab)
+  win_hartleys_by_green_coat(tab)
   tab.click("Play it again")
   win_with_two(tab)
   tab.click("Undo")
@@ -34,7 +35,7 @@ test "the album keeps the best win, through an undo and a costlier one" {
 
 test "each chapter keeps its own place, through a reload in the middle of a chain" {
   tab = open_tab("/")
-  win_at_par(tab)
+  win_hartleys_by_green_coat(tab)
   tab.click("Pass it on to the Okafors")
   expect tab.texts(css(".aim"))
     == ["Keep everyone warm, and get Grandmother’s red coat onto Zuri by 1961."]
@@ -45,8 +46,7 @@ test "each chapter keeps its own place, through a reload in the middle of a chai
   tab.reload()
   expect tab.is_visible("Autumn 1959") and worn(tab)[0] == "yellow 10"
 
-  tab.click("Album")
-  tab.click("The Hartleys")
+  open_chapter(tab, "The Hartleys")
   expect tab.is_visible("Pip has the red coat!")
 }
 
@@ -54,12 +54,10 @@ test "opening another chapter drops the move that was being chosen or acted out"
   tab = open_tab("/")
   tab.click("For Ada")
   tab.click(buy)
-  tab.click("Album")
-  tab.click("The Rossis")
+  open_chapter(tab, "The Rossis")
   expect tab.is_visible("Autumn 1965") and worn(tab)[0] == "red 10"
   tab.click("For Gina")
-  tab.click("Album")
-  tab.click("The Parks")
+  open_chapter(tab, "The Parks")
   expect tab.is_disabled(buy)
 }
 
@@ -93,18 +91,17 @@ test "a damaged save leaves a game that can be played" {
 test "the game goes on when the browser won't save it" {
   tab = open_tab("/")
   tab.set_storage_full(true)
-  win_at_par(tab)
+  win_hartleys_by_green_coat(tab)
   expect tab.is_visible("Pip has the red coat!")
 }
 
 test "another tab can open a short chapter while this one acts out a long one" {
   (first, second) = (open_tab("/"), open_tab("/"))
-  first.click("Album")
-  first.click("The Riveras")
-  for key in "hwwhwwhwwhwwhw".chars { first.press("{key}") }
+  open_chapter(first, "The Riveras")
+  follow_hints_by_key(first, 4)
+  press_keys(first, "hw")
   expect first.is_visible("Autumn 2018") and first.is_visible("Skip ahead")
-  second.click("Album")
-  second.click("The Hartleys")
+  open_chapter(second, "The Hartleys")
   expect becomes_true(1s, () => first.is_visible("Autumn 1951"))
   expect worn(first) == ["red 8", "blue 9", "green 7", "yellow 6", "green 2"]
 }
@@ -120,9 +117,9 @@ test "a move that's made before another tab's save is heard of doesn't replace t
 
 test "a year isn't acted out over a chapter that another tab has just opened" {
   tab = open_tab("/")
-  tab.click("Album")
-  tab.click("The Riveras")
-  for key in "hwwhwwhwwhwwh".chars { tab.press("{key}") }
+  open_chapter(tab, "The Riveras")
+  follow_hints_by_key(tab, 4)
+  tab.press("h")
   saved = save_in(tab) else panic("nothing was saved")
   in_hartleys = saved.replace(`"open_year":2014`, `"open_year":1951`)
   write_save(tab, in_hartleys, is_heard: false)

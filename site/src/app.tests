@@ -1,5 +1,8 @@
 import test_tabs { css, open_tab }
-import ./steps { bring_down, buy, buy_for_ada, go, patch, win_at_par, worn }
+import ./steps {
+  bring_down, buy, buy_coats, buy_for_ada, follow_hints_by_key, go, open_chapter, patch, press_keys,
+  win_hartleys_by_green_coat, worn,
+}
 
 with test_tabs
 
@@ -54,7 +57,7 @@ test "the forecast tells the chain, and the move then does just that" {
 
 test "a win at par earns three stars" {
   tab = open_tab("/")
-  win_at_par(tab)
+  win_hartleys_by_green_coat(tab)
   expect tab.is_visible("Pip has the red coat!") and worn(tab)[4] == "red 6"
   expect tab.is_visible("Nobody was ever cold, and you bought 1 coat. It can’t be done with fewer.")
   expect tab.count(css(".ending .earned")) == 3
@@ -83,10 +86,8 @@ test "the player is told to patch a coat that the cousin would then take" {
 
 test "the player isn't told to patch a coat that the cousin would refuse anyway" {
   tab = open_tab("/")
-  for step in ["Album", "The Parks", "For Theo", "blue", "6 huge"] { tab.click(step) }
-  go(tab, buy)
-  for step in ["For Joon", "yellow", "7 snug"] { tab.click(step) }
-  go(tab, buy)
+  open_chapter(tab, "The Parks")
+  buy_coats(tab, [("Theo", "blue", "6 huge"), ("Joon", "yellow", "7 snug")])
 
   // Theo won't give up his blue coat this year, and by the next he's too big for this one.
   for step in ["Attic", "yellow 6, holes", "For Theo"] { tab.click(step) }
@@ -125,11 +126,12 @@ test "a move can be chosen in the portrait, which draws its chain" {
 
 test "a year can be played from the keyboard, and a key pressed again doesn't play another" {
   tab = open_tab("/")
-  for key in ["p", "3"] { tab.press(key) }
+  press_keys(tab, "p3")
   expect tab.texts(css(".lines .line")) == ["Cora’s green 7 is patched to last 6 winters."]
-  for key in ["b", "1", "w", "w", "w", "w"] { tab.press(key) }
+  press_keys(tab, "b1wwww")
   expect tab.is_visible("Autumn 1952") and worn(tab)[0] == "brown 8"
-  for key in ["u", "u", "h", "w", "w"] { tab.press(key) }
+  press_keys(tab, "uu")
+  follow_hints_by_key(tab, 1)
   expect tab.is_visible("Autumn 1952") and tab.count(css(".diary li")) == 1
 }
 
@@ -146,14 +148,12 @@ test "the rules open over the game, which takes no keys meanwhile" {
 test "the longest story fits a small phone, and a short window keeps the button in reach" {
   set_time_limit(120s)
   tab = open_tab("/")
-  tab.click("Album")
-  tab.click("The Riveras")
+  open_chapter(tab, "The Riveras")
   tab.click("Patch")
   tab.resize(340, 700)
   expect not tab.overflows_horizontally(css("html"))
 
-  tab.click("Album")
-  tab.click("The Hartleys")
+  open_chapter(tab, "The Hartleys")
   tab.resize(1280, 600)
   tab.press("1")
   button = tab.bounding_box(buy)

@@ -4,9 +4,9 @@ import test_tabs { BrowserTab, becomes_true, css, open_tab, wait }
 import ./links { Copier }
 import ./progress { Progress, Record }
 import ./steps {
-  address, album_stars, bring_down, buy, buy_for_ada, copy_stars, follow_hints, go, listed_houses,
-  notices, open_house, open_next_house, save_in, set_aside_in, street_stars, win_the_hartleys,
-  write_save,
+  address, album_stars, bring_down, buy_coats, buy_for_ada, copy_stars, follow_hints, go,
+  listed_houses, notices, open_house, open_next_house, save_in, set_aside_in, street_stars,
+  win_hartleys_by_yellow_coat, write_save,
 }
 import ./tally { Tally, all_won }
 
@@ -36,7 +36,7 @@ test "a link's notice stays until it's dismissed, and the link leaves the addres
 
 test "a link takes no star away, and opening it again changes nothing" {
   tab = open_tab("/")
-  win_the_hartleys(tab)
+  win_hartleys_by_yellow_coat(tab)
   tab.visit(small_link())
   expect album_stars(tab) == ["3 of 24 stars"] and tab.is_visible("Pip has the red coat!")
   expect street_stars(tab) == ["3 stars", "0 stars", "0 stars"]
@@ -91,28 +91,24 @@ test "over a damaged save, a link keeps the sound stories, and one that's cut sh
   expect notices(tab).is_empty() and album_stars(tab) == ["5 of 24 stars"]
 }
 
-fn buy_coats(tab: BrowserTab, coats: [(Str, Str, Int)]) {
-  for (cousin, color, size) in coats {
-    for step in ["Buy", "For {cousin}", color] { tab.click(step) }
-    tab.click(css("[aria-label=Size] b", text: "{size}"))
-    go(tab, buy)
-  }
-}
-
 // Its link is `desk_link()`, which the other cases use so that it's only played once.
 test "the desk's link has its stars, and nothing of its moves" {
   set_time_limit(4m)
   desk = open_tab("/")
-  buy_coats(desk, [("Ada", "brown", 8), ("Ada", "brown", 9)])
+  buy_coats(desk, [("Ada", "brown", "8 snug"), ("Ada", "brown", "9 snug")])
   for (number, street, years) in [(1, "Easy Street", 4), (999, "Steep Hill", 6)] {
     open_house(desk, number, street)
     follow_hints(desk, years)
   }
 
   open_house(desk, 2, "Easy Street")
-  buy_coats(desk, [("Cal", "blue", 8), ("Lucy", "blue", 8), ("Cal", "blue", 8)])
+  buy_coats(desk, [
+    ("Cal", "blue", "8 roomy"), ("Lucy", "blue", "8 huge"), ("Cal", "blue", "8 snug"),
+  ])
   open_house(desk, 5, "Easy Street")
-  buy_coats(desk, [("Nia", "brown", 9), ("Dara", "brown", 5), ("Nia", "brown", 11)])
+  buy_coats(desk, [
+    ("Nia", "brown", "9 roomy"), ("Dara", "brown", "5 roomy"), ("Nia", "brown", "11 roomy"),
+  ])
   for step in [Text("Attic"), "For Faye"] { desk.click(step) }
   desk.click(css(".tile b", text: "red 6"))
   go(desk, bring_down)
@@ -168,7 +164,9 @@ test "carried stars outlast a reload, and a better win raises them" {
 test "a link raises a lower win, and the open house stays open with its kept year" {
   set_time_limit(120s)
   tab = open_tab("/")
-  buy_coats(tab, [("Ada", "brown", 9), ("Pip", "yellow", 4), ("Ada", "brown", 9)])
+  buy_coats(tab, [
+    ("Ada", "brown", "9 roomy"), ("Pip", "yellow", "4 snug"), ("Ada", "brown", "9 snug"),
+  ])
   expect album_stars(tab) == ["1 of 24 stars"]
   open_house(tab, 7, "Middle Lane")
   follow_hints(tab, 2)

@@ -5,8 +5,8 @@ import ./progress { Progress, Record }
 import ./search { wander }
 import ./solver { cheapest_win }
 import ./steps {
-  album_stars, bring_down_for_bert, buy, buy_for_ada, go, open_chapter, patch, patch_for_bert,
-  write_save,
+  album_stars, bring_down_for_bert, buy, buy_coats, buy_for_ada, go, open_chapter, patch,
+  patch_for_bert, write_save,
 }
 import ./story { Story }
 
@@ -17,8 +17,7 @@ fn offer(tab: BrowserTab) -> List<Text> { tab.texts(css(".ending button")) }
 // The first move loses the story, though nobody is cold until the second.
 fn chill_the_okafors(tab: BrowserTab) {
   open_chapter(tab, "The Okafors")
-  for step in ["For Ify", "purple", "8 huge"] { tab.click(step) }
-  go(tab, buy)
+  buy_coats(tab, [("Ify", "purple", "8 huge")])
   expect tab.is_visible("Autumn 1959") and not tab.screen().contains("Try 1958 again")
   expect tab.count(css(".ending, .hint")) == 0
   for step in ["Patch", "Ngozi, 3 winters"] { tab.click(step) }

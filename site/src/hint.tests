@@ -1,7 +1,7 @@
 import random
 import test_tabs { BoundingBox, BrowserTab, css, open_tab }
 import ./chapters { chapters }
-import ./steps { buy, buy_for_ada, go, open_chapter, patch }
+import ./steps { buy_coats, buy_for_ada, go, open_chapter, patch, press_keys }
 
 with test_tabs
 
@@ -9,8 +9,7 @@ test "following Grandmother's hints wins any chapter at par" {
   set_time_limit(120s)
   chapter = chapters[each(0..8)]
   tab = open_tab("/")
-  tab.click("Album")
-  tab.click(chapter.title)
+  open_chapter(tab, chapter.title)
   for _ in 0..chapter.family.years() {
     if tab.is_disabled("Hint") { break }
     tab.click("Hint")
@@ -28,9 +27,7 @@ test "following Grandmother's hints wins any chapter at par" {
 test "Grandmother says when par is out of reach, and when a year has to be taken back" {
   tab = open_tab("/")
   buy_for_ada(tab)
-  tab.click("For Pip")
-  tab.click("6 huge")
-  go(tab, buy)
+  buy_coats(tab, [("Pip", "yellow", "6 huge")])
   tab.click("Patch")
   tab.click("Cora, 3 winters")
   go(tab, patch)
@@ -45,17 +42,13 @@ test "Grandmother says when par is out of reach, and when a year has to be taken
 
 test "a story in which everyone is still warm can be lost, and she finds the year that lost it" {
   tab = open_tab("/")
-  tab.click("Album")
-  tab.click("The Parks")
-  for steps in [
-    ["For Theo", "blue", "6 huge"],
-    ["For Joon", "yellow", "7 snug"],
-    ["For Joon", "yellow", "9 roomy"],
-    ["For Theo", "yellow", "9 huge"],
-  ] {
-    for step in steps { tab.click(step) }
-    go(tab, buy)
-  }
+  open_chapter(tab, "The Parks")
+  buy_coats(tab, [
+    ("Theo", "blue", "6 huge"),
+    ("Joon", "yellow", "7 snug"),
+    ("Joon", "yellow", "9 roomy"),
+    ("Theo", "yellow", "9 huge"),
+  ])
 
   tab.click("Hint")
   expect tab.is_visible("Autumn 1986") and tab.count(css(".ending")) == 0
@@ -99,8 +92,7 @@ test "on a phone that's held sideways, her way back can be pressed without scrol
   tab = open_tab("/")
   tab.resize(844, 390)
   open_chapter(tab, "The Okafors")
-  for step in [Text("For Emeka"), "blue", css("[aria-label=Size] b", text: "7")] { tab.click(step) }
-  go(tab, buy)
+  buy_coats(tab, [("Emeka", "blue", "7 snug")])
   scroll_to(tab, 0.0)
   tab.click("Hint")
   expect tab.texts(css(".hint p")) == ["There’s no way through from here, dear. Try 1958 again"]
@@ -138,7 +130,7 @@ test "in any window, however it's scrolled, a hint is in sight and only scrolls 
         :lost => "p3ww"
       }
 
-      for key in keys.chars { tab.press("{key}") }
+      press_keys(tab, keys)
       scroll_to(tab, F64([0, rng.below(300), 200 + rng.below(500), 5000][rng.below(4)]))
       before = scrolled(tab)
       if before == 0.0 and rng.below(2) == 0 { tab.click("Hint") } else { tab.press("h") }

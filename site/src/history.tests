@@ -5,8 +5,8 @@ import ./game { Game }
 import ./sample { coat, sample }
 import ./search { legal_moves }
 import ./steps {
-  album_stars, bring_down, bring_down_for_bert, buy, buy_for_ada, go, open_chapter, patch,
-  patch_for_bert, worn, write_save,
+  album_stars, bring_down, buy, buy_coats, buy_for_ada, go, open_chapter, patch, press_keys,
+  win_hartleys_by_yellow_coat, worn, write_save,
 }
 import ./story { Entry }
 import ./words { headline }
@@ -82,16 +82,9 @@ test "the kept years stay exactly when the chosen move looks the same as Redo's"
   }
 }
 
-fn hartleys_won() -> BrowserTab {
-  tab = open_tab("/")
-  buy_for_ada(tab)
-  patch_for_bert(tab, 5)
-  bring_down_for_bert(tab)
-  tab
-}
-
 test "each chapter keeps its own years to redo, through a reload" with test_tabs {
-  tab = hartleys_won()
+  tab = open_tab("/")
+  win_hartleys_by_yellow_coat(tab)
   tab.click("Go back to 1951")
   expect tab.count(css(".diary li")) == 0 and album_stars(tab) == ["3 of 24 stars"]
   open_chapter(tab, "The Okafors")
@@ -107,7 +100,8 @@ test "each chapter keeps its own years to redo, through a reload" with test_tabs
 }
 
 test "making the kept move by hand keeps the later years" with test_tabs {
-  tab = hartleys_won()
+  tab = open_tab("/")
+  win_hartleys_by_yellow_coat(tab)
   tab.click("Undo")
   tab.click("Start over")
   buy_for_ada(tab)
@@ -116,10 +110,10 @@ test "making the kept move by hand keeps the later years" with test_tabs {
 }
 
 test "any other move drops the kept years" with test_tabs {
-  tab = hartleys_won()
+  tab = open_tab("/")
+  win_hartleys_by_yellow_coat(tab)
   tab.click("Start over")
-  for step in ["For Ada", "10 huge"] { tab.click(step) }
-  go(tab, buy)
+  buy_coats(tab, [("Ada", "brown", "10 huge")])
   expect tab.is_disabled("Redo")
   tab.click("Undo")
   tab.click("Redo")
@@ -170,7 +164,8 @@ test "patching the twin of Redo's coat keeps a later year that needs the patch" 
 
 test "every way back from a win can be redone, to the same page and stars" with test_tabs {
   (way, years) = each(("Undo", 1), ("Go back to 1952", 2), ("Start over", 3), ("Play it again", 3))
-  tab = hartleys_won()
+  tab = open_tab("/")
+  win_hartleys_by_yellow_coat(tab)
   before = tab.screen()
   tab.click(way)
   for _ in 0..years { tab.click("Redo") }
@@ -179,22 +174,26 @@ test "every way back from a win can be redone, to the same page and stars" with 
 }
 
 test "choosing a move or asking for a hint drops nothing, and Redo clears both" with test_tabs {
-  tab = hartleys_won()
+  tab = open_tab("/")
+  win_hartleys_by_yellow_coat(tab)
   tab.click("Start over")
-  for key in "p3hr".chars { tab.press("{key}") }
+  press_keys(tab, "p3hr")
   expect worn(tab)[0] == "brown 9" and tab.count(css(".hint")) == 0 and tab.is_disabled(buy)
   for _ in 0..3 { tab.press("r") }
   expect tab.is_visible("Pip has the red coat!") and tab.count(css(".diary li")) == 3
 }
 
 test "Redo cuts short a year that's being acted out, and plays the next" with test_tabs {
-  tab = hartleys_won()
+  tab = open_tab("/")
+  win_hartleys_by_yellow_coat(tab)
   for step in ["Start over", "For Ada", "9 roomy", buy, "Redo"] { tab.click(step) }
   expect tab.is_visible("Autumn 1953") and not tab.is_visible("Skip ahead")
 }
 
 test "one tab can redo what another took back" with test_tabs {
-  (first, second) = (hartleys_won(), open_tab("/"))
+  first = open_tab("/")
+  win_hartleys_by_yellow_coat(first)
+  second = open_tab("/")
   first.click("Start over")
   expect becomes_true(1s, () => not second.is_disabled("Redo"))
   second.click("Redo")

@@ -1,8 +1,8 @@
 import random
 import test_tabs { becomes_true, css, open_tab }
 import ./steps {
-  address, album_stars, buy_for_ada, follow_hints, notices, open_chapter, open_house, save_in,
-  win_the_hartleys, write_save,
+  address, album_stars, buy_for_ada, follow_hints, follow_hints_by_key, notices, open_chapter,
+  open_house, save_in, win_hartleys_by_yellow_coat, write_save,
 }
 
 with test_tabs
@@ -35,7 +35,7 @@ test "a copied link opens the same family for anyone, with their own progress" {
 test "a link costs no other story, and a reload stays with the family that was being played" {
   set_time_limit(120s)
   tab = open_tab("/")
-  win_the_hartleys(tab)
+  win_hartleys_by_yellow_coat(tab)
   tab.visit("/?street=middle-lane&house=7")
   follow_hints(tab, 2)
   tab.click("Undo")
@@ -134,7 +134,7 @@ test "whatever is done in one story, each of the others stays as it was left" {
       :bad_link => tab.visit("/?street=easy-street&house=0")
       :reload => tab.reload()
       :play => if standing[at] < 2 {
-        for letter in ["h", "w", "w"] { tab.press(letter) }
+        follow_hints_by_key(tab, 1)
         (standing[at], kept[at]) = (standing[at] + 1, max(0, kept[at] - 1))
       }
       :undo => {

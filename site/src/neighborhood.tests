@@ -4,7 +4,7 @@ import ./chapters { Chapter }
 import ./neighbors { house_at }
 import ./steps {
   address, album_stars, buy_for_ada, follow_hints, listed_houses, open_chapter, open_house,
-  open_next_house, save_in, street_stars, win_the_hartleys, worn, write_save,
+  open_next_house, save_in, street_stars, win_hartleys_by_yellow_coat, worn, write_save,
 }
 import ./visits { won_street }
 
@@ -74,7 +74,7 @@ test "families that share a first year or a surname keep their own years" {
   )
 
   tab = open_tab("/")
-  win_the_hartleys(tab)
+  win_hartleys_by_yellow_coat(tab)
   open_house(tab, 1, "Easy Street")
   follow_hints(tab, 2)
   open_house(tab, other, "Easy Street")

@@ -6,7 +6,7 @@ import ./game { Game }
 import ./solver { cheapest_win }
 import ./steps {
   address, album_stars, bring_down_for_bert, follow_hints, notices, open_chapter, open_next_house,
-  open_with, save_in, set_aside_in, street_stars, win_the_hartleys, write_save,
+  open_with, save_in, set_aside_in, street_stars, win_hartleys_by_yellow_coat, write_save,
 }
 
 with test_tabs
@@ -110,7 +110,7 @@ test "what's left of a damaged save can be played when the browser won't save" {
 test "a damaged house starts afresh alone, and the notice names its address" {
   set_time_limit(120s)
   tab = open_tab("/")
-  win_the_hartleys(tab)
+  win_hartleys_by_yellow_coat(tab)
   for _ in 0..2 {
     open_next_house(tab, "Easy Street")
     follow_hints(tab, 4)

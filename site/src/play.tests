@@ -1,11 +1,14 @@
 import test_tabs { becomes_true, css, open_tab, wait }
-import ./steps { bring_down, buy, buy_for_ada, go, patch_for_bert, win_at_par, worn }
+import ./steps {
+  album_stars, bring_down, buy, buy_for_ada, go, open_chapter, patch_for_bert, press_keys,
+  win_hartleys_by_green_coat, worn,
+}
 
 with test_tabs
 
 test "Undo takes back one year, and Start over takes back them all" {
   tab = open_tab("/")
-  win_at_par(tab)
+  win_hartleys_by_green_coat(tab)
   tab.click("Undo")
   expect tab.is_visible("Autumn 1953")
     and tab.is_visible("Bert and Pip will be cold unless you help.")
@@ -52,7 +55,7 @@ test "the portrait takes no choices while a move is acted out" {
 test "the diary lists each year, and goes back to any of them" {
   tab = open_tab("/")
   expect tab.count(css(".diary")) == 0
-  win_at_par(tab)
+  win_hartleys_by_green_coat(tab)
   expect tab.texts(css(".diary span")) == [
     "Ada gets a new brown 9. 4 coats handed on.",
     "The attic’s green 11 is patched to last 6 winters.",
@@ -80,8 +83,7 @@ test "the diary stays out of the way while a year is acted out" {
 
 test "a story that keeps everyone warm can still run out of winters" {
   tab = open_tab("/")
-  tab.click("Album")
-  tab.click("The Okafors")
+  open_chapter(tab, "The Okafors")
   for step in ["Attic", "yellow 10, 5 winters", "For Ngozi"] { tab.click(step) }
   go(tab, bring_down)
   for _ in 0..2 {
@@ -108,7 +110,7 @@ test "a hint goes away with the position that it was for" {
   tab.press("u")
   expect tab.count(css(".hint")) == 0 and tab.is_disabled(buy)
 
-  for key in ["p", "3", "w", "h"] { tab.press(key) }
+  press_keys(tab, "p3wh")
   expect tab.texts(css(".hint button")) == ["Try 1951 again"]
   tab.press("u")
   expect tab.count(css(".hint")) == 0
@@ -116,7 +118,7 @@ test "a hint goes away with the position that it was for" {
 
 test "two tabs that play at once end up in the same story, and keep the win" {
   (first, second) = (open_tab("/"), open_tab("/"))
-  win_at_par(first)
+  win_hartleys_by_green_coat(first)
   for key in "uhwuhwuuhwhw".chars {
     first.press("{key}")
     second.press("{key}")
@@ -125,8 +127,5 @@ test "two tabs that play at once end up in the same story, and keep the win" {
   wait(20s)
   expect worn(first) == worn(second)
   expect first.texts(css(".diary li")) == second.texts(css(".diary li"))
-  for tab in [first, second] {
-    tab.click("Album")
-    expect tab.texts(css(".album .total")) == ["3 of 24 stars"]
-  }
+  for tab in [first, second] { expect album_stars(tab) == ["3 of 24 stars"] }
 }

@@ -4,7 +4,7 @@ import ./chapters { chapters }
 import ./frames { frames_of }
 import ./game { Move }
 import ./story { Story }
-import ./steps { buy_for_ada, go, patch, worn }
+import ./steps { buy_coats, buy_for_ada, go, open_chapter, patch, press_keys, worn }
 
 with test_tabs
 
@@ -48,13 +48,12 @@ test "a whole story is drawn frame by frame, with each coat where its scene has 
   set_time_limit(3m)
   chapter = chapters[4]
   tab = open_tab("/")
-  tab.click("Album")
-  tab.click(chapter.title)
+  open_chapter(tab, chapter.title)
 
   var moves = List<Move>()
   while advise(chapter.family, Story.replay(chapter.family, moves)) is some(:suggest(entry, _)) {
     moves.push(entry.move)
-    for key in ["h", "w"] { tab.press(key) }
+    press_keys(tab, "hw")
     for frame in frames_of(entry) {
       wait(frame.hold / 2)
       expect_drawn(tab, frame.scene)
@@ -90,12 +89,10 @@ test "holes are drawn until they're patched" {
 
 test "a worn-through coat makes its wearer cold" {
   tab = open_tab("/")
-  tab.click("Album")
-  tab.click("The Parks")
+  open_chapter(tab, "The Parks")
 
   // Buying for Theo leaves Joon in a coat that had one winter left.
-  for step in ["For Theo", "6 huge"] { tab.click(step) }
-  go(tab, steps.buy)
+  buy_coats(tab, [("Theo", "blue", "6 huge")])
   expect tab.texts(css(".wearing"))[1] == "yellow 7 has holes"
   expect tab.count(css(".heads > :nth-child(2) .cold")) == 1
 }

@@ -1,4 +1,4 @@
-test "any draw at any address is a family that keeps the ticket's rules" (
+test "any draw at any address is a family that has sound sizes, opinions and coats" (
   address: Address,
   draw: u16,
 ) {

@@ -7,8 +7,8 @@ import ./game { Game }
 import ./progress { Progress, Record }
 import ./solver { cheapest_win }
 import ./steps {
-  album_stars, copy_stars, follow_hints, open_chapter, open_house, save_in, set_aside_in,
-  street_stars, write_save,
+  album_stars, copy_stars, follow_hints, follow_hints_by_key, open_chapter, open_house, press_keys,
+  save_in, set_aside_in, street_stars, write_save,
 }
 import ./tally { Tally }
 
@@ -191,10 +191,7 @@ test "however storage fills and empties, two tabs save when they can, and cost e
       :move => {
         (story, _) = story_in(tab)
         sittings[here].played.push(story)
-        for letter in (if tab.is_disabled("Hint") { "u" } else { "hww" }).chars {
-          tab.press("{letter}")
-        }
-
+        if tab.is_disabled("Hint") { tab.press("u") } else { follow_hints_by_key(tab, 1) }
         if tab.is_disabled("Hint") { sittings[here].wins.records[story] = Record { best: 0 } }
       }
       :copy_link => if not has_stars_of(Progress {}, before) {
@@ -248,7 +245,7 @@ test "stars that are won or carried over in any way are saved, or show with a wa
     var gained = Progress {}
     match deed {
       :play | :play_and_dismiss => if not was_won {
-        for letter in ["h", "w"] { tab.press(letter) }
+        press_keys(tab, "hw")
         if deed == :play_and_dismiss { dismiss_all(tab) }
         if rng.below(2) == 0 { tab.press("w") } else { wait(20s) }
       }

@@ -12,22 +12,19 @@ pub fn go(tab: BrowserTab, button: Str) {
   tab.click("Skip ahead")
 }
 
+// Plays a year for each coat, which is given by the labels of its cousin, its color and its size.
+pub fn buy_coats(tab: BrowserTab, coats: [(Str, Str, Str)]) {
+  for (cousin, color, size) in coats {
+    for step in ["For {cousin}", color, size] { tab.click(step) }
+    go(tab, buy)
+  }
+}
+
 // The first move of the first chapter's best plan.
 pub fn buy_for_ada(tab: BrowserTab) {
   tab.click("For Ada")
   tab.click("9 roomy")
   go(tab, buy)
-}
-
-pub fn win_at_par(tab: BrowserTab) {
-  buy_for_ada(tab)
-  tab.click("Patch")
-  tab.click("green 11, holes")
-  go(tab, patch)
-  tab.click("Attic")
-  tab.click("green 11, 6 winters")
-  tab.click("For Ada")
-  go(tab, bring_down)
 }
 
 // Give Bert the attic's yellow 10, which wins if Ada has a brown 9 and Bert's red 7 is patched.
@@ -40,6 +37,26 @@ pub fn patch_for_bert(tab: BrowserTab, winters: Int) {
   tab.click("Patch")
   tab.click("Bert, {winters} winters")
   go(tab, patch)
+}
+
+// Both of these win the Hartleys at par. This one patches the attic's green 11, and gives it to
+// Ada.
+pub fn win_hartleys_by_green_coat(tab: BrowserTab) {
+  buy_for_ada(tab)
+  tab.click("Patch")
+  tab.click("green 11, holes")
+  go(tab, patch)
+  tab.click("Attic")
+  tab.click("green 11, 6 winters")
+  tab.click("For Ada")
+  go(tab, bring_down)
+}
+
+// This one patches Bert's red coat, and gives him the attic's yellow 10.
+pub fn win_hartleys_by_yellow_coat(tab: BrowserTab) {
+  buy_for_ada(tab)
+  patch_for_bert(tab, 5)
+  bring_down_for_bert(tab)
 }
 
 pub fn open_chapter(tab: BrowserTab, title: Str) {
@@ -72,11 +89,14 @@ pub fn follow_hints(tab: BrowserTab, years: Int) {
   }
 }
 
-pub fn win_the_hartleys(tab: BrowserTab) {
-  buy_for_ada(tab)
-  patch_for_bert(tab, 5)
-  bring_down_for_bert(tab)
+// Presses each letter in turn. H asks for a hint, W lets winter come or skips ahead, U is Undo, R
+// is Redo, B, P and A choose the kind of move, and a digit chooses a cousin.
+pub fn press_keys(tab: BrowserTab, keys: Str) {
+  for key in keys.chars { tab.press("{key}") }
 }
+
+// Each year, this asks for a hint, plays it, and skips ahead.
+pub fn follow_hints_by_key(tab: BrowserTab, years: Int) { press_keys(tab, "hww".repeat(years)) }
 
 pub fn open_next_house(tab: BrowserTab, street: Str) {
   tab.click("Album")
