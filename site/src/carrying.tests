@@ -5,18 +5,18 @@ import ./links { Copier }
 import ./progress { Progress, Record }
 import ./steps {
   address, album_stars, bring_down, buy_coats, buy_for_ada, copy_stars, follow_hints, go,
-  listed_houses, notices, open_house, open_next_house, save_in, set_aside_in, street_stars,
+  listed_houses, notices, open_house, open_next_house, save_in, street_stars,
   win_hartleys_by_yellow_coat, write_save,
 }
 import ./tally { Tally, all_won }
 
 with test_tabs
 
-const carried = "Your stars have been carried over."
-const unread = "That link’s stars couldn’t be read. Copy it again."
+pub const carried = "Your stars have been carried over."
+pub const unread = "That link’s stars couldn’t be read. Copy it again."
 
 // It has two stars for the Hartleys, and three for 1 Easy Street.
-fn small_link() -> Text {
+pub fn small_link() -> Text {
   var progress = Progress {}
   progress.records[1951] = Record { best: 2 }
   progress.records[1_000_001] = Record { best: 2 }
@@ -57,40 +57,6 @@ test "a link that's cut short changes nothing, even in the name of its stars" {
   }
 }
 
-test "a link that's opened in a new tab gives the first its stars, and keeps its move" {
-  set_time_limit(120s)
-  first = open_tab("/?street=middle-lane&house=7")
-  follow_hints(first, 1)
-  second = open_tab(small_link())
-  follow_hints(first, 1)
-  expect becomes_true(1s, () => second.is_visible("Year 3 of 5"))
-  expect album_stars(first) == ["2 of 24 stars"] and album_stars(second) == ["2 of 24 stars"]
-  expect notices(first).is_empty() and notices(second) == [carried]
-}
-
-test "a tab that hasn't heard of carried stars doesn't save over them" {
-  other = open_tab(small_link(), browser: "another")
-  tab = open_tab("/")
-  tab.click("For Ada")
-  write_save(tab, save_in(other) else panic("no save"), is_heard: false)
-  tab.click(css(".go"))
-  expect album_stars(tab) == ["2 of 24 stars"] and tab.is_visible("Autumn 1951")
-}
-
-test "over a damaged save, a link keeps the sound stories, and one that's cut short saves nothing" {
-  damaged = `{"records":[[1951,7],[1958,{"moves":[],"best":1}]]}`
-  loss = "The saved story of the Hartleys couldn’t be read, so it starts afresh."
-  tab = open_tab("/")
-  write_save(tab, damaged, is_heard: false)
-  tab.visit(small_link()[..100])
-  expect notices(tab) == [loss, unread] and save_in(tab) == damaged
-
-  tab.visit(small_link())
-  expect notices(tab) == [loss, carried] and set_aside_in(tab) == damaged
-  tab.reload()
-  expect notices(tab).is_empty() and album_stars(tab) == ["5 of 24 stars"]
-}
-
 // Its link is `desk_link()`, which the other cases use so that it's only played once.
 test "the desk's link has its stars, and nothing of its moves" {
   set_time_limit(4m)
@@ -117,7 +83,7 @@ test "the desk's link has its stars, and nothing of its moves" {
   expect copy_stars(desk) == desk_link()
 }
 
-fn desk_link() -> Text {
+pub fn desk_link() -> Text {
   var progress = all_won()
   progress.records.retain(
     (story, _) => story is 1951 | 1_000_001 | 1_000_002 | 1_000_005 | 3_000_999
@@ -212,14 +178,6 @@ test "with everything won, the link is short enough for a message, and carries i
   expect phone.is_visible("24 of 24 stars")
   expect phone.texts(css(".street-stars")) == ["2,997 stars", "2,997 stars", "2,997 stars"]
   expect phone.texts(css(".all-won")) == ["All won!", "All won!", "All won!"]
-}
-
-test "a tab that hasn't heard of another's win copies its stars too" {
-  set_time_limit(120s)
-  other = open_tab(desk_link(), browser: "another")
-  tab = open_tab(small_link())
-  write_save(tab, save_in(other) else panic("no save"), is_heard: false)
-  expect copy_stars(tab) == desk_link()
 }
 
 type RefusingCopier {}

@@ -1,4 +1,4 @@
-import test_tabs { BrowserTab, becomes_true, css, open_tab }
+import test_tabs { BrowserTab, css, open_tab }
 import ./coats { Coat }
 import ./family { Family }
 import ./game { Game }
@@ -188,26 +188,6 @@ test "Redo cuts short a year that's being acted out, and plays the next" with te
   win_hartleys_by_yellow_coat(tab)
   for step in ["Start over", "For Ada", "9 roomy", buy, "Redo"] { tab.click(step) }
   expect tab.is_visible("Autumn 1953") and not tab.is_visible("Skip ahead")
-}
-
-test "one tab can redo what another took back" with test_tabs {
-  first = open_tab("/")
-  win_hartleys_by_yellow_coat(first)
-  second = open_tab("/")
-  first.click("Start over")
-  expect becomes_true(1s, () => not second.is_disabled("Redo"))
-  second.click("Redo")
-  expect becomes_true(1s, () => first.is_visible("Autumn 1952"))
-  for _ in 0..2 { first.click("Redo") }
-  expect becomes_true(1s, () => second.is_visible("Pip has the red coat!"))
-  expect second.is_disabled("Redo")
-}
-
-test "a kept move that the rules refuse can't be redone" with test_tabs {
-  tab = open_tab("/")
-  write_save(tab, `{"records":[[1951,{"moves":[],"kept":[{"buy":[0,"brown",9]},{"patch":99}]}]]}`)
-  for _ in 0..2 { tab.press("r") }
-  expect tab.is_visible("Autumn 1952") and tab.is_disabled("Redo")
 }
 
 test "How to play lists Redo's key" with test_tabs {

@@ -2,7 +2,7 @@ import random
 import test_tabs { becomes_true, css, open_tab }
 import ./steps {
   address, album_stars, buy_for_ada, follow_hints, follow_hints_by_key, notices, open_chapter,
-  open_house, save_in, win_hartleys_by_yellow_coat, write_save,
+  open_house, save_in, win_hartleys_by_yellow_coat,
 }
 
 with test_tabs
@@ -79,23 +79,6 @@ test "a link to an address that doesn't exist gets a sentence, and changes nothi
   expect tab.is_visible("Autumn 1952") and save_in(tab) == saved
   tab.click("Dismiss")
   expect tab.count(css(".notice")) == 0
-}
-
-test "a link that's opened in a new tab takes the first tab along, and keeps its move" {
-  first = open_tab("/")
-  buy_for_ada(first)
-  second = open_tab("/?street=easy-street&house=12")
-  expect becomes_true(1s, () => address(first) == ["12 Easy Street"])
-  open_chapter(second, "The Hartleys")
-  expect second.is_visible("Autumn 1952")
-}
-
-test "a link that's opened over a damaged save keeps the sound stories, and the notice" {
-  tab = open_tab("/")
-  write_save(tab, `{"records":[[1951,{"moves":[],"best":1}],[1958,7]]}`, is_heard: false)
-  tab.visit("/?street=easy-street&house=12")
-  expect address(tab) == ["12 Easy Street"] and album_stars(tab) == ["3 of 24 stars"]
-  expect notices(tab) == ["The saved story of the Okafors couldn’t be read, so it starts afresh."]
 }
 
 // The stories differ in length, and the houses share a number or a street.

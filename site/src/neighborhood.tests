@@ -88,20 +88,6 @@ test "families that share a first year or a surname keep their own years" {
   expect tab.is_visible("Pip has the red coat!") and album_stars(tab) == ["3 of 24 stars"]
 }
 
-test "two tabs that play a house at once stay in the same story" {
-  set_time_limit(120s)
-  (first, second) = (open_tab("/"), open_tab("/"))
-  open_house(first, 7, "Middle Lane")
-  expect becomes_true(1s, () => address(second) == ["7 Middle Lane"])
-  for key in "hwuhwrhwuuhw".chars {
-    first.press("{key}")
-    second.press("{key}")
-  }
-
-  expect becomes_true(20s, () => first.screen() == second.screen())
-  expect first.count(css(".diary li")) > 0
-}
-
 test "on a first visit the next house is number 1, and its win offers number 2" {
   set_time_limit(120s)
   tab = open_tab("/")

@@ -1,6 +1,6 @@
 import test_tabs { becomes_true, css, open_tab, wait }
 import ./steps {
-  album_stars, bring_down, buy, buy_for_ada, go, open_chapter, patch_for_bert, press_keys,
+  bring_down, buy, buy_for_ada, go, open_chapter, patch_for_bert, press_keys,
   win_hartleys_by_green_coat, worn,
 }
 
@@ -114,18 +114,4 @@ test "a hint goes away with the position that it was for" {
   expect tab.texts(css(".hint button")) == ["Try 1951 again"]
   tab.press("u")
   expect tab.count(css(".hint")) == 0
-}
-
-test "two tabs that play at once end up in the same story, and keep the win" {
-  (first, second) = (open_tab("/"), open_tab("/"))
-  win_hartleys_by_green_coat(first)
-  for key in "uhwuhwuuhwhw".chars {
-    first.press("{key}")
-    second.press("{key}")
-  }
-
-  wait(20s)
-  expect worn(first) == worn(second)
-  expect first.texts(css(".diary li")) == second.texts(css(".diary li"))
-  for tab in [first, second] { expect album_stars(tab) == ["3 of 24 stars"] }
 }

@@ -1,12 +1,14 @@
 // What the page keeps of a damaged save, and what it says about the rest.
 import json
 import test_tabs { becomes_true, open_tab, wait }
+import ./carrying { carried, small_link, unread }
 import ./chapters { chapters }
 import ./game { Game }
 import ./solver { cheapest_win }
 import ./steps {
-  address, album_stars, bring_down_for_bert, follow_hints, notices, open_chapter, open_next_house,
-  open_with, save_in, set_aside_in, street_stars, win_hartleys_by_yellow_coat, write_save,
+  address, album_stars, bring_down_for_bert, buy_for_ada, follow_hints, notices, open_chapter,
+  open_next_house, open_with, save_in, set_aside_in, street_stars, win_hartleys_by_yellow_coat,
+  write_save,
 }
 
 with test_tabs
@@ -138,6 +140,52 @@ test "the notice names each house once, after the chapters, and no house that do
     "The saved stories of the Okafors, 9 Easy Street, 10 Easy Street and 1 Steep Hill couldn’t be read, so they start afresh. "
       + "A saved story couldn’t be read, and there’s no telling whose it was.",
   ]
+}
+
+test "a damaged save leaves a game that can be played" {
+  tab = open_tab("/")
+  write_save(
+    tab,
+    each(
+      "nonsense",
+      `{"open_year":7,"records":[[1951,{"moves":[{"patch":99}]}]]}`,
+      `{"records":[[1951,{"moves":[{"bring_down":[5,9]}]}]]}`,
+      `{"records":[[1951,{"best":-9223372036854775808}]]}`,
+    ),
+  )
+  tab.reload()
+  expect album_stars(tab).size == 1
+  buy_for_ada(tab)
+  expect tab.is_visible("Autumn 1952")
+}
+
+test "a link that's opened over a damaged save keeps the sound stories, and the notice" {
+  tab = open_tab("/")
+  write_save(tab, `{"records":[[1951,{"moves":[],"best":1}],[1958,7]]}`, is_heard: false)
+  tab.visit("/?street=easy-street&house=12")
+  expect address(tab) == ["12 Easy Street"] and album_stars(tab) == ["3 of 24 stars"]
+  expect notices(tab) == ["The saved story of the Okafors couldn’t be read, so it starts afresh."]
+}
+
+test "over a damaged save, a link keeps the sound stories, and one that's cut short saves nothing" {
+  damaged = `{"records":[[1951,7],[1958,{"moves":[],"best":1}]]}`
+  loss = "The saved story of the Hartleys couldn’t be read, so it starts afresh."
+  tab = open_tab("/")
+  write_save(tab, damaged, is_heard: false)
+  tab.visit(small_link()[..100])
+  expect notices(tab) == [loss, unread] and save_in(tab) == damaged
+
+  tab.visit(small_link())
+  expect notices(tab) == [loss, carried] and set_aside_in(tab) == damaged
+  tab.reload()
+  expect notices(tab).is_empty() and album_stars(tab) == ["5 of 24 stars"]
+}
+
+test "a kept move that the rules refuse can't be redone" {
+  tab = open_tab("/")
+  write_save(tab, `{"records":[[1951,{"moves":[],"kept":[{"buy":[0,"brown",9]},{"patch":99}]}]]}`)
+  for _ in 0..2 { tab.press("r") }
+  expect tab.is_visible("Autumn 1952") and tab.is_disabled("Redo")
 }
 
 // What a save has for one chapter. In each pattern, MOVES stands for two years of good moves.
