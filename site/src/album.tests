@@ -1,8 +1,5 @@
 import test_tabs { BrowserTab, css, open_tab }
-import ./steps {
-  album_stars, bring_down, buy, buy_for_ada, go, open_chapter, patch, win_hartleys_by_green_coat,
-  worn,
-}
+import ./steps { album_stars, buy, buy_for_ada, go, patch, win_hartleys_by_green_coat }
 
 with test_tabs
 
@@ -29,41 +26,6 @@ test "the album keeps the best win, through an undo and a costlier one" {
   win_with_two(tab)
   tab.click("Undo")
   expect album_stars(tab) == ["3 of 24 stars"]
-}
-
-test "each chapter keeps its own place, through a reload in the middle of a chain" {
-  tab = open_tab("/")
-  win_hartleys_by_green_coat(tab)
-  tab.click("Pass it on to the Okafors")
-  expect tab.texts(css(".aim"))
-    == ["Keep everyone warm, and get Grandmother’s red coat onto Zuri by 1961."]
-  tab.click("Attic")
-  tab.click("yellow 10, 5 winters")
-  tab.click("For Ngozi")
-  tab.click(bring_down)
-  tab.reload()
-  expect tab.is_visible("Autumn 1959") and worn(tab)[0] == "yellow 10"
-
-  open_chapter(tab, "The Hartleys")
-  expect tab.is_visible("Pip has the red coat!")
-}
-
-test "opening another chapter drops the move that was being chosen or acted out" {
-  tab = open_tab("/")
-  tab.click("For Ada")
-  tab.click(buy)
-  open_chapter(tab, "The Rossis")
-  expect tab.is_visible("Autumn 1965") and worn(tab)[0] == "red 10"
-  tab.click("For Gina")
-  open_chapter(tab, "The Parks")
-  expect tab.is_disabled(buy)
-}
-
-test "the game goes on when the browser won't save it" {
-  tab = open_tab("/")
-  tab.set_storage_full(true)
-  win_hartleys_by_green_coat(tab)
-  expect tab.is_visible("Pip has the red coat!")
 }
 
 test "the album gives each chapter's length and par" {

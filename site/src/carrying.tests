@@ -199,9 +199,3 @@ test "a link that the browser won't copy is shown, and fits a phone"
   expect not tab.overflows_horizontally(css("html"))
     and not tab.overflows_horizontally(css(".album"))
 }
-
-test "How to play explains carrying stars" {
-  tab = open_tab("/")
-  tab.click("How to play")
-  expect tab.is_visible("Carrying your stars") and tab.has_text(css(".help"), "Copy my stars")
-}

@@ -5,8 +5,8 @@ import ./progress { Progress, Record }
 import ./search { wander }
 import ./solver { cheapest_win }
 import ./steps {
-  album_stars, bring_down_for_bert, buy, buy_coats, buy_for_ada, go, open_chapter, patch,
-  patch_for_bert, write_save,
+  album_stars, bring_down, bring_down_for_bert, buy, buy_coats, buy_for_ada, go, open_chapter,
+  patch, patch_for_bert, win_hartleys_by_green_coat, worn, write_save,
 }
 import ./story { Story }
 
@@ -77,4 +77,45 @@ test "in every chapter, a lost story offers the latest year that can be won, as 
 
   // The Hartleys always win if everyone is kept warm.
   expect losses > 0 or family.first_year == 1951
+}
+
+test "a win at par earns three stars" {
+  tab = open_tab("/")
+  win_hartleys_by_green_coat(tab)
+  expect tab.is_visible("Pip has the red coat!") and worn(tab)[4] == "red 6"
+  expect tab.is_visible("Nobody was ever cold, and you bought 1 coat. It can’t be done with fewer.")
+  expect tab.count(css(".ending .earned")) == 3
+}
+
+test "a cold winter is foretold, ends the story, and can be taken back" {
+  tab = open_tab("/")
+  tab.click("Patch")
+  tab.click("Cora, 3 winters")
+  expect tab.texts(css(".outlook.bad")) == ["Pip would be cold this winter."]
+  go(tab, patch)
+  expect tab.is_visible("Pip shivered all through 1951.")
+  tab.click("Try 1951 again")
+  expect tab.is_visible("Autumn 1951") and tab.is_disabled("Undo")
+  expect tab.texts(css(".wearing"))[2] == "green 7 3 winters left"
+}
+
+test "a story that keeps everyone warm can still run out of winters" {
+  tab = open_tab("/")
+  open_chapter(tab, "The Okafors")
+  for step in ["Attic", "yellow 10, 5 winters", "For Ngozi"] { tab.click(step) }
+  go(tab, bring_down)
+  for _ in 0..2 {
+    tab.click("For Obi")
+    go(tab, buy)
+  }
+
+  tab.click("For Obi")
+  expect tab.texts(css(".outlook.bad"))
+    == ["This is the last year, and Zuri wouldn’t have the red coat."]
+  go(tab, buy)
+  expect tab.is_visible(
+    "Everyone kept warm, but 1961 was the last chance to get the red coat onto Zuri."
+  )
+  expect tab.texts(css(".purse.over")) == ["Bought 3 · par 1"]
+  expect tab.texts(css(".ending button")) == ["Try 1960 again"]
 }

@@ -1,7 +1,7 @@
 import random
 import test_tabs { BoundingBox, BrowserTab, css, open_tab }
 import ./chapters { chapters }
-import ./steps { buy_coats, buy_for_ada, go, open_chapter, patch, press_keys }
+import ./steps { buy, buy_coats, buy_for_ada, go, open_chapter, patch, press_keys }
 
 with test_tabs
 
@@ -147,4 +147,18 @@ test "in any window, however it's scrolled, a hint is in sight and only scrolls 
       tab.press("u")
     }
   }
+}
+
+test "a hint goes away with the position that it was for" {
+  tab = open_tab("/")
+  buy_for_ada(tab)
+  tab.press("h")
+  expect tab.count(css(".hint")) == 1
+  tab.press("u")
+  expect tab.count(css(".hint")) == 0 and tab.is_disabled(buy)
+
+  press_keys(tab, "p3wh")
+  expect tab.texts(css(".hint button")) == ["Try 1951 again"]
+  tab.press("u")
+  expect tab.count(css(".hint")) == 0
 }

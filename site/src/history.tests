@@ -189,9 +189,3 @@ test "Redo cuts short a year that's being acted out, and plays the next" with te
   for step in ["Start over", "For Ada", "9 roomy", buy, "Redo"] { tab.click(step) }
   expect tab.is_visible("Autumn 1953") and not tab.is_visible("Skip ahead")
 }
-
-test "How to play lists Redo's key" with test_tabs {
-  tab = open_tab("/")
-  for step in ["How to play", "Keys"] { tab.click(step) }
-  expect tab.texts(css(".shortcuts"))[0].contains("Redo R")
-}

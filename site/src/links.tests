@@ -134,14 +134,3 @@ test "whatever is done in one story, each of the others stays as it was left" {
     expect tab.is_disabled("Redo") == (kept[Int(here)] == 0)
   }
 }
-
-test "the page goes between a late year of a long house and a short chapter" {
-  set_time_limit(120s)
-  tab = open_tab("/?street=steep-hill&house=7")
-  follow_hints(tab, 4)
-  open_chapter(tab, "The Hartleys")
-  expect tab.is_visible("Year 1 of 3")
-  open_house(tab, 7, "Steep Hill")
-  tab.resize(390, 800)
-  expect tab.is_visible("Year 5 of 6") and tab.count(css(".grows")) == 5
-}

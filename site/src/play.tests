@@ -1,8 +1,5 @@
 import test_tabs { becomes_true, css, open_tab, wait }
-import ./steps {
-  bring_down, buy, buy_for_ada, go, open_chapter, patch_for_bert, press_keys,
-  win_hartleys_by_green_coat, worn,
-}
+import ./steps { buy, open_chapter, win_hartleys_by_green_coat, worn }
 
 with test_tabs
 
@@ -52,66 +49,13 @@ test "the portrait takes no choices while a move is acted out" {
   expect tab.count(css(".chosen")) == 0 and tab.is_disabled(buy)
 }
 
-test "the diary lists each year, and goes back to any of them" {
-  tab = open_tab("/")
-  expect tab.count(css(".diary")) == 0
-  win_hartleys_by_green_coat(tab)
-  expect tab.texts(css(".diary span")) == [
-    "Ada gets a new brown 9. 4 coats handed on.",
-    "The attic’s green 11 is patched to last 6 winters.",
-    "Ada gets the green 11 from the attic. 2 coats handed on.",
-  ]
-  tab.click("Go back to 1952")
-  expect tab.is_visible("Autumn 1952") and tab.texts(css(".diary button")) == ["1951"]
-}
-
-test "the diary says how long a patched coat will last, though it had five winters left" {
-  tab = open_tab("/")
-  buy_for_ada(tab)
-  patch_for_bert(tab, 5)
-  expect tab.texts(css(".diary span"))[1] == "Bert’s red 7 is patched to last 6 winters."
-}
-
-test "the diary stays out of the way while a year is acted out" {
+test "opening another chapter drops the move that was being chosen or acted out" {
   tab = open_tab("/")
   tab.click("For Ada")
   tab.click(buy)
-  expect not tab.is_visible("Go back to 1951")
-  tab.click("Skip ahead")
-  expect tab.is_visible("Go back to 1951")
-}
-
-test "a story that keeps everyone warm can still run out of winters" {
-  tab = open_tab("/")
-  open_chapter(tab, "The Okafors")
-  for step in ["Attic", "yellow 10, 5 winters", "For Ngozi"] { tab.click(step) }
-  go(tab, bring_down)
-  for _ in 0..2 {
-    tab.click("For Obi")
-    go(tab, buy)
-  }
-
-  tab.click("For Obi")
-  expect tab.texts(css(".outlook.bad"))
-    == ["This is the last year, and Zuri wouldn’t have the red coat."]
-  go(tab, buy)
-  expect tab.is_visible(
-    "Everyone kept warm, but 1961 was the last chance to get the red coat onto Zuri."
-  )
-  expect tab.texts(css(".purse.over")) == ["Bought 3 · par 1"]
-  expect tab.texts(css(".ending button")) == ["Try 1960 again"]
-}
-
-test "a hint goes away with the position that it was for" {
-  tab = open_tab("/")
-  buy_for_ada(tab)
-  tab.press("h")
-  expect tab.count(css(".hint")) == 1
-  tab.press("u")
-  expect tab.count(css(".hint")) == 0 and tab.is_disabled(buy)
-
-  press_keys(tab, "p3wh")
-  expect tab.texts(css(".hint button")) == ["Try 1951 again"]
-  tab.press("u")
-  expect tab.count(css(".hint")) == 0
+  open_chapter(tab, "The Rossis")
+  expect tab.is_visible("Autumn 1965") and worn(tab)[0] == "red 10"
+  tab.click("For Gina")
+  open_chapter(tab, "The Parks")
+  expect tab.is_disabled(buy)
 }

@@ -96,3 +96,28 @@ test "a worn-through coat makes its wearer cold" {
   expect tab.texts(css(".wearing"))[1] == "yellow 7 has holes"
   expect tab.count(css(".heads > :nth-child(2) .cold")) == 1
 }
+
+test "the portrait shows five cousins, and every coat with its size" {
+  tab = open_tab("/")
+  expect tab.texts(css(".plate")) == ["Ada", "Bert", "Cora", "Dot", "Pip"]
+  expect tab.texts(css(".coat .tag")) == ["8", "9", "7", "6", "2", "11", "10"]
+  expect tab.count(css(".head.cold")) == 1
+}
+
+test "a move can be chosen in the portrait, which draws its chain" {
+  tab = open_tab("/")
+  tab.click(css(".hung[data-color=yellow]"))
+  tab.click(css(".plate", text: "Bert"))
+  expect tab.is_visible("The yellow 10 is more than 2 sizes too big for Bert.")
+  expect tab.count(css(".arrow")) == 0
+
+  tab.click("Buy")
+  expect tab.texts(css(".sitter.chosen")) == ["Bert"]
+
+  // Bert's old coat goes up to Ada, whom it fits exactly, and hers then goes down to Cora.
+  expect tab.texts(css(".arrow")) == ["7", "8", "7", "6", "5", "1"]
+  tab.click("Patch")
+  tab.click(css(".plate", text: "Dot"))
+  expect tab.texts(css(".lines .line")) == ["Dot’s yellow 6 is patched to last 6 winters."]
+  expect tab.texts(css(".coat.chosen")) == ["6"]
+}

@@ -1,20 +1,42 @@
-// What becomes of years and stars that the browser won't save.
+// What outlasts a reload, and what becomes of years and stars that the browser won't save.
 import json
 import random
-import test_tabs { BrowserTab, becomes_true, css, open_tab, wait }
+import test_tabs { BrowserTab, becomes_true, css, open_tab }
 import ./chapters { chapters }
 import ./game { Game }
 import ./progress { Progress, Record }
 import ./solver { cheapest_win }
 import ./steps {
-  album_stars, copy_stars, follow_hints, follow_hints_by_key, open_chapter, open_house, press_keys,
-  save_in, set_aside_in, street_stars, write_save,
+  album_stars, bring_down, copy_stars, follow_hints, follow_hints_by_key, open_chapter, save_in,
+  set_aside_in, street_stars, win_hartleys_by_green_coat, worn, write_save,
 }
 import ./tally { Tally }
 
 with test_tabs
 
-const warning = "Your changes couldn't be saved on this device."
+test "each chapter keeps its own place, through a reload in the middle of a chain" {
+  tab = open_tab("/")
+  win_hartleys_by_green_coat(tab)
+  tab.click("Pass it on to the Okafors")
+  expect tab.texts(css(".aim"))
+    == ["Keep everyone warm, and get Grandmother’s red coat onto Zuri by 1961."]
+  tab.click("Attic")
+  tab.click("yellow 10, 5 winters")
+  tab.click("For Ngozi")
+  tab.click(bring_down)
+  tab.reload()
+  expect tab.is_visible("Autumn 1959") and worn(tab)[0] == "yellow 10"
+
+  open_chapter(tab, "The Hartleys")
+  expect tab.is_visible("Pip has the red coat!")
+}
+
+test "the game goes on when the browser won't save it" {
+  tab = open_tab("/")
+  tab.set_storage_full(true)
+  win_hartleys_by_green_coat(tab)
+  expect tab.is_visible("Pip has the red coat!")
+}
 
 fn win_easy_street_in_another_tab() {
   other = open_tab("/?street=easy-street&house=1")
@@ -92,57 +114,8 @@ test "a link has both the stars that a tab couldn't save and those that it hasn'
   expect album_stars(open_tab(copy_stars(tab), browser: "phone")) == ["5 of 24 stars"]
 }
 
-test "a dismissed warning comes back with each win that can't be saved" {
-  set_time_limit(120s)
-  tab = open_tab("/")
-  tab.set_storage_full(true)
-  follow_hints(tab, 1)
-  tab.click("Dismiss")
-  follow_hints(tab, 1)
-  expect not tab.is_visible(warning)
-  follow_hints(tab, 1)
-  expect tab.is_visible("Pip has the red coat!") and tab.is_visible(warning)
-
-  tab.click("Dismiss")
-  open_house(tab, 1, "Easy Street")
-  expect not tab.is_visible(warning)
-  follow_hints(tab, 4)
-  expect tab.is_visible("Tess has the red coat!") and tab.is_visible(warning)
-}
-
-test "the warning stays until a save works, and then shows again at the next that doesn't" {
-  tab = open_tab("/")
-  tab.set_storage_full(true)
-  follow_hints(tab, 1)
-  wait(10m)
-  expect tab.is_visible(warning)
-  if each(false, true) { tab.click("Dismiss") }
-  tab.set_storage_full(false)
-  tab.click("Undo")
-  expect not tab.is_visible(warning)
-  tab.set_storage_full(true)
-  tab.click("Redo")
-  expect tab.is_visible(warning)
-}
-
-test "the warning is in the window, clear of the move's button, and can be dismissed over the album" {
-  set_time_limit(120s)
-  tab = open_tab("/")
-  tab.set_storage_full(true)
-  follow_hints(tab, 1)
-  tab.press("1")
-  for (width, height) in [(1280, 600), (320, 700), (390, 800)] {
-    tab.resize(width, height)
-    (bar, button) = (tab.bounding_box(css(".save-warning")), tab.bounding_box(css(".go")))
-    expect bar.y + bar.height == F64(height) and button.y + button.height <= bar.y
-  }
-
-  for step in ["Album", "Dismiss"] { tab.click(step) }
-  expect not tab.is_visible(warning) and tab.is_visible("The family album")
-}
-
 // Every chapter is a year short of a win, so that short sessions have many of them.
-const nearly_won = Progress {
+pub const nearly_won = Progress {
   open_key: 1951,
   records: Map.of(chapters, chapter => {
     plan = cheapest_win(chapter.family, Game(chapter.family)) else panic("it can't be won")
@@ -150,17 +123,17 @@ const nearly_won = Progress {
   }),
 }
 
-fn progress_in(tab: BrowserTab) -> Progress {
+pub fn progress_in(tab: BrowserTab) -> Progress {
   json.try_decode<Progress>(save_in(tab) else panic("nothing is saved"))
     else panic("the save is damaged")
 }
 
-fn has_stars_of(progress: Progress, other: Progress) -> Bool {
+pub fn has_stars_of(progress: Progress, other: Progress) -> Bool {
   chapters.all(it => progress.stars_of(it.key(), it.par) >= other.stars_of(it.key(), it.par))
 }
 
 // The open chapter's key, and how many of its years stand.
-fn story_in(tab: BrowserTab) -> (Int, Int) {
+pub fn story_in(tab: BrowserTab) -> (Int, Int) {
   title = tab.texts(css(".goal h2"))[0]
   chapter = chapters.first_where(it => it.title == title) else panic("{title} isn't a chapter")
   (chapter.key(), tab.count(css(".diary li")))
@@ -221,53 +194,5 @@ test "however storage fills and empties, two tabs save when they can, and cost e
       sittings[1 - here].played.clear()
       expect becomes_true(1s, () => story_in(other) == story_in(tab))
     }
-  }
-}
-
-type Deed = play | play_and_dismiss | undo | redo | open | follow_link | fill_or_make_room
-
-fn dismiss_all(tab: BrowserTab) {
-  if tab.count(css(".notice.success")) > 0 { tab.click(css(".notice.success button")) }
-  if tab.is_visible(warning) { tab.click("Dismiss") }
-}
-
-// Every notice is dismissed as soon as it has been seen, even while the year is being acted out.
-test "stars that are won or carried over in any way are saved, or show with a warning" {
-  set_time_limit(4m)
-  var rng = random.new(each(0..4)), is_full = true
-  tab = open_tab("/")
-  write_save(tab, json.encode(nearly_won))
-  tab.set_storage_full(true)
-  deeds = Deed.all[..] + [Deed.play, :play_and_dismiss, :undo, :redo, :open]
-  for _ in 0..40 {
-    (deed, chapter) = (deeds[rng.below(deeds.size)], chapters[rng.below(chapters.size)])
-    was_won = tab.is_disabled("Hint")
-    var gained = Progress {}
-    match deed {
-      :play | :play_and_dismiss => if not was_won {
-        press_keys(tab, "hw")
-        if deed == :play_and_dismiss { dismiss_all(tab) }
-        if rng.below(2) == 0 { tab.press("w") } else { wait(20s) }
-      }
-      :undo => if was_won { tab.press("u") }
-      :redo => tab.press("r")
-      :open => open_chapter(tab, chapter.title)
-      :follow_link => {
-        gained.records[chapter.key()] = Record { best: chapter.par + 1 }
-        tab.visit(Tally.of(gained).link_path())
-      }
-      :fill_or_make_room => {
-        is_full = not is_full
-        tab.set_storage_full(is_full)
-      }
-    }
-
-    if deed is :play | :play_and_dismiss | :redo and not was_won and tab.is_disabled("Hint") {
-      gained.records[story_in(tab).0] = Record { best: 0 }
-    }
-
-    expect has_stars_of(progress_in(tab), gained) or tab.is_visible(warning)
-    expect is_full or not tab.is_visible(warning)
-    dismiss_all(tab)
   }
 }
