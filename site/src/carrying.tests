@@ -1,12 +1,13 @@
 // Carrying stars from one browser to another.
 import json
 import test_tabs { BrowserTab, becomes_true, css, open_tab, wait }
-import ./links { Copier }
+import ./links { Copier, RefusingCopier }
 import ./progress { Progress, Record }
 import ./steps {
   address, album_stars, bring_down, buy_coats, buy_for_ada, copy_stars, follow_hints, go,
   listed_houses, notices, open_house, open_next_house, save_in, street_stars,
-  win_hartleys_by_yellow_coat, write_save,
+  win_2_easy_street_for_two_stars, win_hartleys_by_yellow_coat, win_hartleys_for_one_star,
+  write_save,
 }
 import ./tally { Tally, all_won }
 
@@ -68,9 +69,7 @@ test "the desk's link has its stars, and nothing of its moves" {
   }
 
   open_house(desk, 2, "Easy Street")
-  buy_coats(desk, [
-    ("Cal", "blue", "8 roomy"), ("Lucy", "blue", "8 huge"), ("Cal", "blue", "8 snug"),
-  ])
+  win_2_easy_street_for_two_stars(desk)
   open_house(desk, 5, "Easy Street")
   buy_coats(desk, [
     ("Nia", "brown", "9 roomy"), ("Dara", "brown", "5 roomy"), ("Nia", "brown", "11 roomy"),
@@ -130,9 +129,7 @@ test "carried stars outlast a reload, and a better win raises them" {
 test "a link raises a lower win, and the open house stays open with its kept year" {
   set_time_limit(120s)
   tab = open_tab("/")
-  buy_coats(tab, [
-    ("Ada", "brown", "9 roomy"), ("Pip", "yellow", "4 snug"), ("Ada", "brown", "9 snug"),
-  ])
+  win_hartleys_for_one_star(tab)
   expect album_stars(tab) == ["1 of 24 stars"]
   open_house(tab, 7, "Middle Lane")
   follow_hints(tab, 2)
@@ -180,12 +177,6 @@ test "with everything won, the link is short enough for a message, and carries i
   expect phone.texts(css(".all-won")) == ["All won!", "All won!", "All won!"]
 }
 
-type RefusingCopier {}
-
-RefusingCopier is Copier {
-  fn write(self, _link: Str) -> Copier.write { :refused }
-}
-
 test "a link that the browser won't copy is shown, and fits a phone"
     with Copier = RefusingCopier {} {
   set_time_limit(120s)
@@ -198,4 +189,23 @@ test "a link that the browser won't copy is shown, and fits a phone"
     and shown.ends_with(desk_link())
   expect not tab.overflows_horizontally(css("html"))
     and not tab.overflows_horizontally(css(".album"))
+}
+
+test "a link with an address too brings its stars, whether or not there's such a house" {
+  set_time_limit(120s)
+  desk = open_tab("/")
+  follow_hints(desk, 3)
+  link = copy_stars(desk)
+
+  phone = open_tab("{link}&street=easy-street&house=12", browser: "phone")
+  expect address(phone) == ["12 Easy Street"] and notices(phone) == [carried]
+  expect album_stars(phone) == ["3 of 24 stars"]
+
+  tablet = open_tab("{link}&street=easy-street&house=0", browser: "tablet")
+  expect tablet.texts(css(".goal h2")) == ["The Hartleys"]
+  expect notices(tablet) == [
+    carried,
+    "That link doesn’t lead to a house. There’s no house 0. They’re numbered from 1 to 999.",
+  ]
+  expect album_stars(tablet) == ["3 of 24 stars"]
 }

@@ -1,6 +1,6 @@
 // What the page keeps of a damaged save, and what it says about the rest.
 import json
-import test_tabs { becomes_true, open_tab, wait }
+import test_tabs { becomes_true, css, open_tab, wait }
 import ./carrying { carried, small_link, unread }
 import ./chapters { chapters }
 import ./game { Game }
@@ -44,6 +44,16 @@ test "a save that's nonsense opens an empty album, and says so" {
 }
 
 test "a first visit brings no notice" { expect notices(open_tab("/")).is_empty() }
+
+test "damage to which story is open gets no notice, and is set aside at the next move" {
+  damaged = `{"open_year":"soon","records":[[1958,{"moves":[],"best":2}]]}`
+  tab = open_with(damaged)
+  expect tab.texts(css(".goal h2")) == ["The Hartleys"] and notices(tab).is_empty()
+  expect album_stars(tab) == ["2 of 24 stars"]
+  expect save_in(tab) == damaged and set_aside_in(tab) is none
+  follow_hints(tab, 1)
+  expect set_aside_in(tab) == damaged
+}
 
 test "the notice stays until it's dismissed, and the next move doesn't bring it back" {
   tab = open_with(mauve)

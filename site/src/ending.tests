@@ -5,8 +5,8 @@ import ./progress { Progress, Record }
 import ./search { wander }
 import ./solver { cheapest_win }
 import ./steps {
-  album_stars, bring_down, bring_down_for_bert, buy, buy_coats, buy_for_ada, go, open_chapter,
-  patch, patch_for_bert, win_hartleys_by_green_coat, worn, write_save,
+  album_stars, bring_down, bring_down_for_bert, buy, buy_coats, buy_for_ada, follow_hints, go,
+  open_chapter, patch, patch_for_bert, win_hartleys_by_green_coat, worn, write_save,
 }
 import ./story { Story }
 
@@ -118,4 +118,13 @@ test "a story that keeps everyone warm can still run out of winters" {
   )
   expect tab.texts(css(".purse.over")) == ["Bought 3 · par 1"]
   expect tab.texts(css(".ending button")) == ["Try 1960 again"]
+}
+
+test "a win in the last chapter offers no other" {
+  set_time_limit(120s)
+  tab = open_tab("/")
+  open_chapter(tab, "The Riveras")
+  follow_hints(tab, 8)
+  expect tab.is_visible("That’s the last page of the album, and the coat is still going.")
+  expect offer(tab) == ["Play it again"] and album_stars(tab) == ["3 of 24 stars"]
 }

@@ -32,6 +32,24 @@ test "a copied link opens the same family for anyone, with their own progress" {
   expect address(tab) == ["999 Steep Hill"] and tab.is_visible("Year 3 of 6")
 }
 
+pub data RefusingCopier {}
+
+pub RefusingCopier is Copier {
+  fn write(self, _link: Str) -> Copier.write { :refused }
+}
+
+test "a house's link that the browser won't copy is shown, and the Album starts at its street"
+    with Copier = RefusingCopier {} {
+  tab = open_tab("/?street=steep-hill&house=7")
+  tab.click("Copy link")
+  expect becomes_true(1s, () => tab.count(css(".url")) == 1)
+  link = tab.texts(css(".url"))[0]
+  expect link.starts_with("http") and link.ends_with("/?street=steep-hill&house=7")
+  expect tab.texts(css(".copied")) == ["This browser wouldn’t copy it. The link is {link}"]
+  tab.click("Album")
+  expect tab.value("Street") == "steep"
+}
+
 test "a link costs no other story, and a reload stays with the family that was being played" {
   set_time_limit(120s)
   tab = open_tab("/")

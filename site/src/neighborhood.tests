@@ -4,7 +4,8 @@ import ./chapters { Chapter }
 import ./neighbors { house_at }
 import ./steps {
   address, album_stars, buy_for_ada, follow_hints, listed_houses, open_chapter, open_house,
-  open_next_house, save_in, street_stars, win_hartleys_by_yellow_coat, worn, write_save,
+  open_next_house, save_in, street_stars, win_2_easy_street_for_two_stars,
+  win_hartleys_by_yellow_coat, worn, write_save,
 }
 import ./visits { won_street }
 
@@ -169,4 +170,33 @@ test "the page goes between a late year of a long house and a short chapter" {
   open_house(tab, 7, "Steep Hill")
   tab.resize(390, 800)
   expect tab.is_visible("Year 5 of 6") and tab.count(css(".grows")) == 5
+}
+
+test "a house says where the red coat is, until a year has been played" {
+  (number, blurb) = each(
+    (1, "The red coat is on loan, and Opal has it on."),
+    (3, "The red coat is on loan, and it's in the attic."),
+  )
+
+  tab = open_tab("/?street=easy-street&house={number}")
+  expect tab.is_visible(blurb)
+  follow_hints(tab, 1)
+  expect not tab.is_visible(blurb)
+  tab.click("Undo")
+  expect tab.is_visible(blurb)
+}
+
+test "the list of houses can be sorted by their stars, either way" {
+  set_time_limit(120s)
+  tab = open_tab("/?street=easy-street&house=1")
+  follow_hints(tab, 4)
+  tab.click("Next house: 2 Easy Street")
+  win_2_easy_street_for_two_stars(tab)
+  tab.click("Next house: 3 Easy Street")
+  follow_hints(tab, 1)
+
+  for step in ["Album", "Stars"] { tab.click(step) }
+  expect listed_houses(tab) == ["3 Easy Street", "2 Easy Street", "1 Easy Street"]
+  tab.click("Stars")
+  expect listed_houses(tab) == ["1 Easy Street", "2 Easy Street", "3 Easy Street"]
 }

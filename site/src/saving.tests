@@ -8,7 +8,8 @@ import ./progress { Progress, Record }
 import ./solver { cheapest_win }
 import ./steps {
   album_stars, bring_down, copy_stars, follow_hints, follow_hints_by_key, open_chapter, save_in,
-  set_aside_in, street_stars, win_hartleys_by_green_coat, worn, write_save,
+  set_aside_in, street_stars, win_hartleys_by_green_coat, win_hartleys_for_one_star, worn,
+  write_save,
 }
 import ./tally { Tally }
 
@@ -75,6 +76,25 @@ test "stars that couldn't be saved are saved later, beside another tab's" {
   follow_hints(tab, 1)
   tab.reload()
   expect tab.is_visible("Year 2 of 4") and stars(tab) == ("3 of 24 stars", "3 stars")
+}
+
+test "an unsaved win gives way to another tab's costlier one, and keeps its own stars" {
+  set_time_limit(120s)
+  tab = open_tab("/")
+  tab.set_storage_full(true)
+  follow_hints(tab, 3)
+  tab.click("Dismiss")
+  tab.set_storage_full(false)
+  other = open_tab("/")
+  win_hartleys_for_one_star(other)
+  other.close()
+  expect becomes_true(1s, () => tab.is_visible("Bought 3 · par 1"))
+  expect album_stars(tab) == ["3 of 24 stars"]
+
+  tab.click("Undo")
+  tab.reload()
+  expect tab.is_visible("Autumn 1953") and tab.is_visible("Bought 2 · par 1")
+  expect album_stars(tab) == ["3 of 24 stars"]
 }
 
 test "unsaved years are saved once there's room, even if it was made by clearing the save" {

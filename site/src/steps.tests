@@ -59,6 +59,19 @@ pub fn win_hartleys_by_yellow_coat(tab: BrowserTab) {
   bring_down_for_bert(tab)
 }
 
+pub fn win_hartleys_for_one_star(tab: BrowserTab) {
+  buy_coats(tab, [
+    ("Ada", "brown", "9 roomy"), ("Pip", "yellow", "4 snug"), ("Ada", "brown", "9 snug"),
+  ])
+}
+
+// That house has to be open.
+pub fn win_2_easy_street_for_two_stars(tab: BrowserTab) {
+  buy_coats(tab, [
+    ("Cal", "blue", "8 roomy"), ("Lucy", "blue", "8 huge"), ("Cal", "blue", "8 snug"),
+  ])
+}
+
 pub fn open_chapter(tab: BrowserTab, title: Str) {
   tab.click("Album")
   tab.click(title)

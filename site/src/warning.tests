@@ -5,12 +5,19 @@ import test_tabs { BrowserTab, css, open_tab, wait }
 import ./chapters { chapters }
 import ./progress { Progress, Record }
 import ./saving { has_stars_of, nearly_won, progress_in, story_in }
-import ./steps { follow_hints, open_chapter, open_house, press_keys, write_save }
+import ./steps {
+  album_stars, copy_stars, follow_hints, notices, open_chapter, open_house, press_keys, write_save,
+}
 import ./tally { Tally }
 
 with test_tabs
 
 const warning = "Your changes couldn't be saved on this device."
+
+fn dismiss_all(tab: BrowserTab) {
+  if tab.count(css(".notice.success")) > 0 { tab.click(css(".notice.success button")) }
+  if tab.is_visible(warning) { tab.click("Dismiss") }
+}
 
 test "a dismissed warning comes back with each win that can't be saved" {
   set_time_limit(120s)
@@ -45,6 +52,27 @@ test "the warning stays until a save works, and then shows again at the next tha
   expect tab.is_visible(warning)
 }
 
+test "a link's stars that can't be saved bring one warning, and are saved once there's room" {
+  set_time_limit(120s)
+  desk = open_tab("/", browser: "desk")
+  follow_hints(desk, 3)
+  link = copy_stars(desk)
+
+  tab = open_tab("/")
+  tab.set_storage_full(true)
+  tab.visit(link)
+  expect notices(tab) == ["Your stars have been carried over.", warning]
+  dismiss_all(tab)
+  follow_hints(tab, 1)
+  expect notices(tab).is_empty()
+
+  tab.set_storage_full(false)
+  tab.click("Undo")
+  tab.reload()
+  expect tab.is_visible("Autumn 1951") and not tab.is_disabled("Redo")
+  expect album_stars(tab) == ["3 of 24 stars"]
+}
+
 test "the warning is in the window, clear of the move's button, and can be dismissed over the album" {
   set_time_limit(120s)
   tab = open_tab("/")
@@ -62,11 +90,6 @@ test "the warning is in the window, clear of the move's button, and can be dismi
 }
 
 type Deed = play | play_and_dismiss | undo | redo | open | follow_link | fill_or_make_room
-
-fn dismiss_all(tab: BrowserTab) {
-  if tab.count(css(".notice.success")) > 0 { tab.click(css(".notice.success button")) }
-  if tab.is_visible(warning) { tab.click("Dismiss") }
-}
 
 // Every notice is dismissed as soon as it has been seen, even while the year is being acted out.
 test "stars that are won or carried over in any way are saved, or show with a warning" {
