@@ -29,7 +29,7 @@ view Page() {
     on.keydown={if @keyboard.press(event, commands_for(play.family)) is some(it) { run(it) }}
   >
     <TopBar/>
-    if play.loss is some(loss) { <Notice loss={loss}/> }
+    if play.saved.loss is some(loss) { <Notice loss={loss}/> }
     <LinkFollower/>
     <main>
       <div class="stage">
@@ -50,7 +50,7 @@ view Page() {
         <div class="years"><Diary/></div>
       </div>
     </main>
-    if play.is_warning { <SaveWarning/> }
+    if play.saved.is_warning { <SaveWarning/> }
     if @is_album_open { <Album on.close={@is_album_open = false}/> }
     if @is_help_open { <Help on.close={@is_help_open = false}/> }
   </div>

@@ -80,7 +80,7 @@ pub view StarCopier() {
     <button
       disabled={not @tally.has_a_star()}
       on.click={
-        play.catch_up()
+        play.saved.catch_up()
         @is_copied = await Copier.write(@link) == :copied
       }
     >

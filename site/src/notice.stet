@@ -9,14 +9,14 @@ pub view Notice(loss: Loss) {
   text = notice_of(loss)
 
   if text.is_empty() { return }
-  <Alert on.dismiss={play.dismiss_loss()}>{text}</Alert>
+  <Alert on.dismiss={play.saved.dismiss_loss()}>{text}</Alert>
 }
 
 // It stays at the foot of the window, since a win may come with the top of the page out of sight.
 pub view SaveWarning() {
   <div>
     <div class="save-warning" popover="manual" on.mount={Window.show_above_modals(element)}>
-      <Alert on.dismiss={play.dismiss_warning()}>
+      <Alert on.dismiss={play.saved.dismiss_warning()}>
         "Your changes couldn't be saved on this device."
       </Alert>
     </div>
