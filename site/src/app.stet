@@ -50,7 +50,7 @@ view Page() {
         <div class="years"><Diary/></div>
       </div>
     </main>
-    if play.saved.is_warning { <SaveWarning/> }
+    if play.saved.warning == :showing { <SaveWarning/> }
     if @is_album_open { <Album on.close={@is_album_open = false}/> }
     if @is_help_open { <Help on.close={@is_help_open = false}/> }
   </div>

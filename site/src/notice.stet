@@ -16,7 +16,7 @@ pub view Notice(loss: Loss) {
 pub view SaveWarning() {
   <div>
     <div class="save-warning" popover="manual" on.mount={Window.show_above_modals(element)}>
-      <Alert on.dismiss={play.saved.dismiss_warning()}>
+      <Alert on.dismiss={play.saved.tell_warning(:dismissal)}>
         "Your changes couldn't be saved on this device."
       </Alert>
     </div>

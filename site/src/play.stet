@@ -94,8 +94,7 @@ pub fn make_move() {
 action act_out(entry: Entry) {
   restart if running
 
-  // The stars only show once the year is over, and the warning may have been dismissed by then.
-  on_exit(() => if entry.after.ending == :won { @saved.bring_back_warning() })
+  on_exit(() => if entry.after.ending == :won { @saved.tell_warning(:win_shown) })
   for frame in frames_of(entry) {
     @showing = Showing { entry, frame }
     await sleep(frame.hold)
@@ -133,7 +132,6 @@ fn set_moves(next: History) -> Bool {
   outcome = Story.replay(@family, next.moves).game
   won_with: Size? = if outcome.ending == :won { outcome.purchases } else { none }
   is_set = @saved.save(:set_moves(@progress, @chapter.key(), next, won_with))
-  if is_set and won_with is not none { @saved.bring_back_warning() }
   leave_position()
   is_set
 }
@@ -151,7 +149,6 @@ fn open_story(key: Int) {
 pub fn carry_over(code: Str) -> Bool {
   tally = Tally.read(code) else return false
   _ = @saved.save(:add_stars(tally))
-  @saved.bring_back_warning()
   true
 }
 

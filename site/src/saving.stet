@@ -6,6 +6,7 @@ import ./progress { Progress }
 import ./salvage { Salvage, read_whole }
 import ./tally { Tally }
 import ./unsaved { Unsaved }
+import ./warning { Occasion, Warning }
 
 const save_key = "hand-me-down-coats"
 
@@ -26,6 +27,8 @@ fn Change.make(self, edit progress: Progress) -> Bool {
 
   true
 }
+
+fn Change.has_stars(self) -> Bool { self is :set_moves(_, _, _, some(_)) | :add_stars(_) }
 
 // `on.outside_change` runs when the progress is changed by anything but this tab's own `save`.
 pub helper saved_progress(on.outside_change) {
@@ -48,16 +51,14 @@ pub helper saved_progress(on.outside_change) {
   // The slot can't tell one damaged text from another, and it doesn't keep `unsaved` up to date.
   live other_tabs = storage.watch(save_key, on.outside_change: check_storage())
 
-  // This is always the truth, and the three above are only where it comes from. It's `unsaved` if
-  // the latest save was refused, or else `salvage` if the save is damaged, or else what's saved.
+  // This is always the truth, and all that the page reads. It comes from `unsaved` if the latest
+  // save was refused, or else from `salvage` if the save is damaged, or else from what's saved.
   pub live progress = @unsaved?.shown else @slot.value
 
   // What the latest damage has cost, until the player dismisses it.
   pub var loss = @salvage?.loss
 
-  // A dismissal lasts until a save works, or there are more stars that can't be saved.
-  var is_warning_dismissed = false
-  pub live is_warning = @unsaved is not none and not @is_warning_dismissed
+  pub var warning = Warning.not_needed
 
   // Makes the change to the newest progress, and keeps it in this tab if the browser won't. Returns
   // false if it has moves and another tab got there first. `progress` then has what that tab saved.
@@ -71,9 +72,12 @@ pub helper saved_progress(on.outside_change) {
 
     if @slot.has_failed {
       @unsaved = Unsaved { shown: @slot.value, saved: read_progress() else Progress {} }
+      tell_warning(
+        if is_made and change.has_stars() { :stars_refused } else { :other_change_refused }
+      )
     } else {
       @unsaved = none
-      @is_warning_dismissed = false
+      tell_warning(:save_worked)
     }
 
     is_made
@@ -119,9 +123,7 @@ pub helper saved_progress(on.outside_change) {
 
   pub fn dismiss_loss() { @loss = none }
 
-  pub fn dismiss_warning() { @is_warning_dismissed = true }
-
-  pub fn bring_back_warning() { @is_warning_dismissed = false }
+  pub fn tell_warning(occasion: Occasion) { @warning = @warning.after(occasion) }
 }
 
 fn read_salvage() -> Salvage? { Salvage.of(try Storage.get(:local, save_key)) }
