@@ -8,10 +8,9 @@ import ./layout { body_pose, coat_pose, head_pose }
 import ./links { StarCopier }
 import ./neighborhood { Neighborhood }
 import ./play
-import ./progress { Progress }
 
 pub view Album(on.close) {
-  live stars = chapters.sum(chapter => stars_in(chapter, play.progress))
+  live stars = chapters.sum(chapter => play.progress.stars_of(chapter.challenge()))
 
   <dialog.Dialog class="album" aria-label="The family album" on.close={on.close()}>
     <header>
@@ -37,7 +36,7 @@ pub view Album(on.close) {
           <b>"{chapter.title}, {chapter.family.first_year}"</b>
           <span class="facts">
             <small>"{chapter.family.years()} years · par {chapter.par}"</small>
-            <Stars count={stars_in(chapter, play.progress)}/>
+            <Stars count={play.progress.stars_of(chapter.challenge())}/>
           </span>
         </button>
       }
@@ -49,10 +48,6 @@ pub view Album(on.close) {
       }
     />
   </dialog.Dialog>
-}
-
-fn stars_in(chapter: Chapter, progress: Progress) -> Int {
-  progress.stars_of(chapter.key(), chapter.par)
 }
 
 // The cousins in their first year, standing closer together than they do in the portrait.

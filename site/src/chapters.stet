@@ -2,6 +2,7 @@
 import ./coats { Coat, Color, Winters }
 import ./family { Cousin, Family }
 import ./looks { Look, look }
+import ./scores { Challenge }
 import ./streets { Address }
 import ./wardrobe { cousin_count }
 
@@ -10,7 +11,7 @@ import ./wardrobe { cousin_count }
 pub data Chapter {
   title: Text,
   blurb: Text,
-  par: Int,
+  par: Size,
   wallpaper_hue: Int,
   looks: [Look; cousin_count],
   family: Family,
@@ -236,13 +237,10 @@ fn coat(color: Color, size: Int, winters: Winters) -> Coat { Coat { color, size,
 // losing anything, and houses may share a first year with anyone.
 pub fn Chapter.key(self) -> Int { @address?.key() else @family.first_year }
 
-pub fn Chapter.title_in_sentence(self) -> Text { @title.replace("The ", "the ") }
+pub fn Chapter.challenge(self) -> Challenge {
+  claim result.key == @key() and result.par == @par
 
-pub fn Chapter.stars_for(self, purchases: Int) -> Int {
-  claim result == if purchases <= @par { 3 } else if purchases == @par + 1 { 2 } else { 1 }
-
-  stars_against(@par, purchases)
+  Challenge { key: @key(), par: @par }
 }
 
-// A win at par earns three stars, and each extra purchase costs one, down to the last.
-pub fn stars_against(par: Int, purchases: Int) -> Int { (3 - (purchases - par)).clamp(1, 3) }
+pub fn Chapter.title_in_sentence(self) -> Text { @title.replace("The ", "the ") }

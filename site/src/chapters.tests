@@ -38,7 +38,7 @@ test "there are eight chapters, and each begins after the one before has ended" 
 }
 
 test "stars are lost one at a time, but a win always has one" {
-  expect [2, 3, 4, 5].map(purchases => chapters[2].stars_for(purchases)) == [3, 2, 1, 1]
+  expect [2, 3, 4, 5].map(purchases => chapters[2].challenge().stars_for(purchases)) == [3, 2, 1, 1]
 }
 
 // A coat is only washed after it has been worn, and nobody puts on one that's too small.

@@ -31,7 +31,7 @@ view Victory() {
   live purchases = play.game.purchases
 
   <h2>"{play.family.name_of(youngest)} has the red coat!"</h2>
-  <Stars count={play.chapter.stars_for(@purchases)}/>
+  <Stars count={play.chapter.challenge().stars_for(@purchases)}/>
   <p>
     "Nobody was ever cold, and you bought {@purchases.with_noun("coat", "coats")}. "
     if @purchases <= play.chapter.par {

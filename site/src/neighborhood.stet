@@ -3,9 +3,10 @@ import fields { Fields }
 import extra/data_table
 import ./ending { Stars }
 import ./households { Household }
+import ./neighbors { challenge_at }
 import ./play
 import ./streets { Address, BadAddress, Street }
-import ./visits { next_house, played_houses, stars_at, stars_on }
+import ./visits { next_house, played_houses, stars_on }
 
 pub view Neighborhood(on.visit: Address) {
   <section class="neighborhood" aria-label="The neighbors">
@@ -78,7 +79,7 @@ data Row is Fields { address: Address, label: Text, stars: Int }
 
 view PlayedHouses(on.visit: Address) {
   live rows = played_houses(play.progress).map(address => {
-    Row { address, label: address.label(), stars: stars_at(play.progress, address) }
+    Row { address, label: address.label(), stars: play.progress.stars_of(challenge_at(address)) }
   })
 
   live columns = [

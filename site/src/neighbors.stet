@@ -3,10 +3,11 @@ import ./chapters { Chapter }
 import ./family { Family }
 import ./households { Household }
 import ./puzzles { draw_family }
+import ./scores { Challenge }
 import ./streets { Address, last_house }
 
 // Which of its draws a house has, and that puzzle's par.
-data Listing { draw: Int, par: Int }
+data Listing { draw: Int, par: Size }
 
 // This has "draw:par" for each house, street by street. tools/survey found them, so that opening a
 // house, or counting its stars, takes no search.
@@ -25,10 +26,13 @@ fn listing_at(address: Address) -> Listing {
   directory[Int(address.street) * last_house + address.number - 1]
 }
 
-pub fn par_at(address: Address) -> Int { listing_at(address).par }
+// This draws no family, so it's quick enough to call for every house.
+pub fn challenge_at(address: Address) -> Challenge {
+  Challenge { key: address.key(), par: listing_at(address).par }
+}
 
 pub fn house_at(address: Address) -> Chapter {
-  claim result.address == address and result.par == par_at(address)
+  claim result.address == address and result.challenge() == challenge_at(address)
 
   listing = listing_at(address)
   household = Household.at(address)

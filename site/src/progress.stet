@@ -1,8 +1,8 @@
 // What's kept in the browser between visits.
 import json { Json }
-import ./chapters { stars_against }
 import ./game { Move }
 import ./history { History }
+import ./scores { Challenge, StarCount, stars_due }
 
 // `moves` and `kept` are the chapter's History, and `best` is the fewest purchases with which it
 // has been won. A win that a link carried over counts as the fewest that would earn its stars.
@@ -17,27 +17,27 @@ pub Progress is Json { open_key as "open_year" }
 
 pub fn Progress.record_of(self, key: Int) -> Record { @records.get(key) else Record {} }
 
-pub fn Progress.stars_of(self, key: Int, par: Int) -> Int {
-  claim result == match @record_of(key).best {
-    some(best) => if best <= par { 3 } else if best == par + 1 { 2 } else { 1 }
+pub fn Progress.stars_of(self, challenge: Challenge) -> StarCount {
+  claim result == match @record_of(challenge.key).best {
+    some(best) => stars_due(challenge.par, best)
     none => 0
   }
 
-  stars_against(par, @record_of(key).best else return 0)
+  challenge.stars_for(@record_of(challenge.key).best else return 0)
 }
 
 // Gives a story that many stars, unless it has as many already.
-pub fn Progress.raise_stars(edit self, key: Int, par: Size, stars: Int) {
-  require 0 <= stars <= 3
-  claim @stars_of(key, par) == max((old self).stars_of(key, par), stars)
+pub fn Progress.raise_stars(edit self, challenge: Challenge, stars: StarCount) {
+  spec key = challenge.key
+  claim @stars_of(challenge) == max((old self).stars_of(challenge), stars)
   claim @record_of(key) == Record { ..(old self).record_of(key), best: @record_of(key).best }
   claim @open_key == old @open_key
   claim every other: Int {
     other == key or @record_of(other) == (old self).record_of(other)
   }
 
-  if stars > @stars_of(key, par) {
-    @records.get_or_insert(key, Record {}).best = par + 3 - stars
+  if stars > @stars_of(challenge) {
+    @records.get_or_insert(challenge.key, Record {}).keep_best(challenge.purchases_for(stars))
   }
 }
 
@@ -84,5 +84,8 @@ fn Record.update(edit self, history: History, won_with: Size?) {
 
   @moves = history.moves
   @kept = history.kept
-  if won_with is some(purchases) { @best = min(purchases, @best else purchases) }
+  if won_with is some(purchases) { @keep_best(purchases) }
 }
+
+// Keeps the better of the record's score and this one.
+pub fn Record.keep_best(edit self, purchases: Size) { @best = min(purchases, @best else purchases) }

@@ -149,7 +149,7 @@ pub fn progress_in(tab: BrowserTab) -> Progress {
 }
 
 pub fn has_stars_of(progress: Progress, other: Progress) -> Bool {
-  chapters.all(it => progress.stars_of(it.key(), it.par) >= other.stars_of(it.key(), it.par))
+  chapters.all(it => progress.stars_of(it.challenge()) >= other.stars_of(it.challenge()))
 }
 
 // The open chapter's key, and how many of its years stand.

@@ -2,85 +2,72 @@
 import codec
 import crc
 import ./chapters { chapters }
-import ./neighbors { par_at }
+import ./neighbors { challenge_at }
 import ./progress { Progress, Record }
+import ./scores { Challenge, StarCount }
 import ./streets { Address, Street, last_house }
-import ./visits { stars_at }
-
-type StarCount = Int where 0 <= it <= 3
-
-// A chapter or a house.
-data Puzzle { key: Int, par: Size }
 
 // Every chapter and house, once each. They're in the order of their keys, so that the album can be
 // reordered under people's links.
-type Roster { puzzles: List<Puzzle> } where has_rising_keys(puzzles)
-  claim every chapter in chapters {
-    @puzzles.has(Puzzle { key: chapter.key(), par: chapter.par })
-  }
-  claim every address: Address {
-    @puzzles.has(Puzzle { key: address.key(), par: par_at(address) })
-  }
+type Roster { challenges: List<Challenge> } where has_rising_keys(challenges)
+  claim every chapter in chapters { @challenges.has(chapter.challenge()) }
+  claim every address: Address { @challenges.has(challenge_at(address)) }
 
 const roster = Roster()
 
 fn Roster.new() -> Roster {
-  var all = chapters.map(chapter => Puzzle { key: chapter.key(), par: chapter.par })
+  var all = chapters.map(chapter => chapter.challenge())
   for street in Street.all { all.append(houses_on(street)) }
-  Roster { puzzles: all.sorted_by(puzzle => puzzle.key) }
+  Roster { challenges: all.sorted_by(challenge => challenge.key) }
 }
 
-fn houses_on(street: Street) -> List<Puzzle> {
+fn houses_on(street: Street) -> List<Challenge> {
   claim every address: Address {
-    address.street != street or result.has(Puzzle { key: address.key(), par: par_at(address) })
+    address.street != street or result.has(challenge_at(address))
   }
 
-  var houses = List<Puzzle>()
-  for number in 1..=last_house {
-    address = Address { street, number }
-    houses.push(Puzzle { key: address.key(), par: par_at(address) })
-  }
-
+  var houses = List<Challenge>()
+  for number in 1..=last_house { houses.push(challenge_at(Address { street, number })) }
   houses
 }
 
-fn has_rising_keys(puzzles: [Puzzle]) -> Bool {
+fn has_rising_keys(challenges: [Challenge]) -> Bool {
   claim if result {
-    every later in 0..puzzles.size {
-      every earlier in 0..later { puzzles[earlier].key < puzzles[later].key }
+    every later in 0..challenges.size {
+      every earlier in 0..later { challenges[earlier].key < challenges[later].key }
     }
   }
 
-  for at in 1..puzzles.size {
-    if puzzles[at - 1].key >= puzzles[at].key { return false }
+  for at in 1..challenges.size {
+    if challenges[at - 1].key >= challenges[at].key { return false }
   }
 
   true
 }
 
-fn Puzzle.stars_in(self, progress: Progress) -> StarCount { progress.stars_of(@key, @par) }
-
-// The stars of each of the puzzles, in their order.
+// The stars of each of the challenges, in their order.
 pub type Tally { stars: List<StarCount> }
-  claim @stars.size == roster.puzzles.size
+  claim @stars.size == roster.challenges.size
 
 pub fn Tally.of(progress: Progress) -> Tally {
-  claim every place, puzzle in roster.puzzles { result.stars[place] == puzzle.stars_in(progress) }
+  claim every place, challenge in roster.challenges {
+    result.stars[place] == progress.stars_of(challenge)
+  }
 
-  Tally { stars: roster.puzzles.map(puzzle => puzzle.stars_in(progress)) }
+  Tally { stars: roster.challenges.map(challenge => progress.stars_of(challenge)) }
 }
 
 pub fn Tally.has_a_star(self) -> Bool { @stars.any(count => count > 0) }
 
 // Each story keeps the higher of its own stars and the tally's.
 pub fn Tally.add_to(self, edit progress: Progress) {
-  claim every place, puzzle in roster.puzzles {
-    puzzle.stars_in(progress) == max(puzzle.stars_in(old progress), @stars[place])
+  claim every place, challenge in roster.challenges {
+    progress.stars_of(challenge) == max((old progress).stars_of(challenge), @stars[place])
   }
 
   // Every star arrives at its own chapter or house, and none is lost or made up on the way.
-  claim every desk: Progress {
-    if self == Tally.of(desk) { has_the_higher_stars(progress, old progress, desk) }
+  claim every sender: Progress {
+    if self == Tally.of(sender) { has_the_higher_stars(progress, old progress, sender) }
   }
 
   // No story loses a year or has its score made worse, and the open one stays open.
@@ -89,23 +76,24 @@ pub fn Tally.add_to(self, edit progress: Progress) {
     is_no_worse(progress.record_of(key), (old progress).record_of(key))
   }
 
-  for place, puzzle in roster.puzzles {
-    invariant every at, other in roster.puzzles {
-      other.stars_in(progress)
-        == max(other.stars_in(old progress), if at < place { @stars[at] } else { 0 })
+  for place, challenge in roster.challenges {
+    invariant every at, other in roster.challenges {
+      progress.stars_of(other)
+        == max((old progress).stars_of(other), if at < place { @stars[at] } else { 0 })
     }
 
-    progress.raise_stars(puzzle.key, puzzle.par, @stars[place])
+    progress.raise_stars(challenge, @stars[place])
   }
 }
 
-spec fn has_the_higher_stars(after: Progress, phone: Progress, desk: Progress) -> Bool {
+spec fn has_the_higher_stars(after: Progress, before: Progress, sender: Progress) -> Bool {
   every chapter in chapters {
-    after.stars_of(chapter.key(), chapter.par)
-      == max(phone.stars_of(chapter.key(), chapter.par), desk.stars_of(chapter.key(), chapter.par))
+    challenge = chapter.challenge()
+    after.stars_of(challenge) == max(before.stars_of(challenge), sender.stars_of(challenge))
   }
     and every address: Address {
-      stars_at(after, address) == max(stars_at(phone, address), stars_at(desk, address))
+      challenge = challenge_at(address)
+      after.stars_of(challenge) == max(before.stars_of(challenge), sender.stars_of(challenge))
     }
 }
 
@@ -116,9 +104,9 @@ spec fn is_no_worse(now: Record, before: Record) -> Bool {
 }
 
 // A tally's code is in hex, since messages take other signs for punctuation or italics. It has the
-// stars, four puzzles to a byte, and then a checksum. Every code is as long as any other, so one
+// stars, four challenges to a byte, and then a checksum. Every code is as long as any other, so one
 // that's cut short is never taken for a whole one.
-const packed_size = (roster.puzzles.size + 3) / 4
+const packed_size = (roster.challenges.size + 3) / 4
 
 pub fn Tally.code(self) -> Text {
   claim if Tally.read(result) returns read_back { read_back == self }
@@ -154,7 +142,7 @@ fn Tally.unpacked(packed: [u8]) -> Tally {
   claim every place, count in result.stars { unpack(packed[place / 4], place % 4) == count }
 
   Tally {
-    stars: List.filled_by(roster.puzzles.size, place => unpack(packed[place / 4], place % 4)),
+    stars: List.filled_by(roster.challenges.size, place => unpack(packed[place / 4], place % 4)),
   }
 }
 
@@ -171,9 +159,9 @@ fn Tally.byte_at(self, at: Int) -> u8 {
 
 fn unpack(byte: u8, quarter: Int) -> StarCount { (byte >> (2 * quarter)) & 3 }
 
-// Starting from the number of puzzles means that if a chapter is ever added, an older link is
+// Starting from the number of challenges means that if a chapter is ever added, an older link is
 // refused, and doesn't give each house its neighbor's stars.
-fn checksum_of(packed: [u8]) -> u32 { crc.crc32(u32(roster.puzzles.size), packed) }
+fn checksum_of(packed: [u8]) -> u32 { crc.crc32(u32(roster.challenges.size), packed) }
 
 // Wherever the cut falls, there's no tally to add.
 pub proof fn a_cut_code_is_refused(tally: Tally, size: Int) {

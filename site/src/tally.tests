@@ -1,6 +1,6 @@
 import random
 import ./progress { Record }
-import ./visits { played_houses, stars_at, stars_on, won_street }
+import ./visits { played_houses, stars_on, won_street }
 
 pub fn all_won() -> Progress {
   var progress = Progress {}
@@ -30,9 +30,11 @@ fn drawn_progress(seed: u8) -> Progress {
 
 // As the album shows them, for every chapter and then every house.
 fn album_of(progress: Progress) -> List<Int> {
-  var stars = chapters.map(chapter => progress.stars_of(chapter.key(), chapter.par))
+  var stars = chapters.map(chapter => progress.stars_of(chapter.challenge()))
   for street in Street.all {
-    for number in 1..=999 { stars.push(stars_at(progress, Address { street, number })) }
+    for number in 1..=999 {
+      stars.push(progress.stars_of(challenge_at(Address { street, number })))
+    }
   }
 
   stars

@@ -23,8 +23,7 @@ pub fn Unsaved.caught_up(self, newest: Progress) -> Unsaved {
   var shown = newest
   for key, mine in @shown.records {
     if mine.best is some(score) and mine.best != @saved.record_of(key).best {
-      edit record = shown.records.get_or_insert(key, Record {})
-      record.best = min(score, record.best else score)
+      shown.records.get_or_insert(key, Record {}).keep_best(score)
     }
   }
 

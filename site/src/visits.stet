@@ -1,5 +1,5 @@
 // How the player has got on with the neighbors.
-import ./neighbors { par_at }
+import ./neighbors { challenge_at }
 import ./progress { Progress, Record }
 import ./streets { Address, HouseNumber, Street, last_house }
 
@@ -24,19 +24,12 @@ pub fn next_house(progress: Progress, street: Street) -> Address? {
   none
 }
 
-pub fn stars_at(progress: Progress, address: Address) -> Int {
-  claim match progress.record_of(address.key()).best {
-    some(best) => result
-      == if best <= par_at(address) { 3 } else if best == par_at(address) + 1 { 2 } else { 1 }
-    none => result == 0
-  }
-
-  progress.stars_of(address.key(), par_at(address))
-}
-
 pub fn stars_on(progress: Progress, street: Street) -> Int {
   var stars = 0
-  for number in 1..=last_house { stars += stars_at(progress, Address { street, number }) }
+  for number in 1..=last_house {
+    stars += progress.stars_of(challenge_at(Address { street, number }))
+  }
+
   stars
 }
 

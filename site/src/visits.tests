@@ -7,7 +7,7 @@ pub fn won_street(street: Street, but: [Int] = []) -> Progress {
   for number in 1..=999 {
     address = Address { street, number }
     if not but.has(number) {
-      progress.records[address.key()] = Record { best: par_at(address) }
+      progress.records[address.key()] = Record { best: challenge_at(address).par }
     }
   }
 
