@@ -2,12 +2,12 @@
 import widgets/dialog
 import ./chapters { Chapter, chapters }
 import ./coat_art { CoatArt }
-import ./ending { Stars }
 import ./figure { Body, Head, Posed }
 import ./layout { body_pose, coat_pose, head_pose }
 import ./links { StarCopier }
 import ./neighborhood { Neighborhood }
 import ./play
+import ./stars { Stars }
 
 pub view Album(on.close) {
   live stars = chapters.sum(chapter => play.progress.stars_of(chapter.challenge()))

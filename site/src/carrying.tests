@@ -1,4 +1,4 @@
-// Carrying stars from one browser to another.
+// Carrying stars from one browser to another, as from the one on a player's desk to their phone.
 import json
 import test_tabs { BrowserTab, becomes_true, css, open_tab, wait }
 import ./links { Copier, RefusingCopier }

@@ -2,7 +2,4 @@
 h2 { margin: 0; font-size: 1.6rem; }
 p { margin: 0; }
 button { min-height: 44px; font-size: 1rem; }
-
-.stars { color: var(--muted-foreground); line-height: 1; }
-.ending .stars { font-size: 3rem; }
-.earned { color: #e0a312; }
+.ending :global(.stars) { font-size: 3rem; }

@@ -2,6 +2,7 @@
 import ./advice { last_chance }
 import ./game { Ending, cold_cousins }
 import ./play
+import ./stars { Stars }
 import ./streets { Street }
 import ./visits { next_house }
 import ./wardrobe { youngest }
@@ -74,12 +75,4 @@ view Setback(title: Str, children: view()) {
   <button class="primary" autofocus on.click={play.go_back_to(turn)}>
     "Try {play.family.first_year + turn} again"
   </button>
-}
-
-pub view Stars(count: Int) {
-  <span class="stars" role="img" aria-label="{count} of 3 stars">
-    for star in 0..3 {
-      if star < count { <span class="earned">"★"</span> } else { <span>"☆"</span> }
-    }
-  </span>
 }

@@ -1,8 +1,8 @@
 // Grandmother's hint, beside her picture.
 import browser
 import ./advice { Advice }
-import ./house { Grandmother }
 import ./play
+import ./scenery { Grandmother }
 import ./words { headline }
 
 // The page only scrolls if her words would be out of sight, and then it shows her picture too.

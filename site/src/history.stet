@@ -1,4 +1,4 @@
-// A chapter's moves: those that stand, and those that were taken back and can be redone.
+// A story's moves: those that stand, and those that were taken back and can be redone.
 import ./game { Move }
 import ./wardrobe { CoatId, Rank, Wardrobe }
 

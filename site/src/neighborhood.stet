@@ -1,10 +1,10 @@
 // The album's section for the neighbors, from which a house is opened.
 import fields { Fields }
 import extra/data_table
-import ./ending { Stars }
 import ./households { Household }
 import ./neighbors { challenge_at }
 import ./play
+import ./stars { Stars }
 import ./streets { Address, BadAddress, Street }
 import ./visits { next_house, played_houses, stars_on }
 

@@ -1,8 +1,8 @@
 // The family at each address, which depends on nothing but the address.
 import ./chapters { Chapter }
+import ./draws { draw_family }
 import ./family { Family }
 import ./households { Household }
-import ./puzzles { draw_family }
 import ./scores { Challenge }
 import ./streets { Address, last_house }
 

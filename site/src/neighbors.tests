@@ -2,8 +2,8 @@
 import codec
 import sha256
 import ./coats { Color }
+import ./draws { expect_sound }
 import ./game { Game }
-import ./puzzles { expect_sound }
 import ./search { fewest_purchases, legal_moves }
 import ./solver { cheapest_win, purchases_in }
 import ./streets { Street }

@@ -14,6 +14,7 @@ pub view Notice(loss: Loss) {
 
 // It stays at the foot of the window, since a win may come with the top of the page out of sight.
 pub view SaveWarning() {
+  // `show_above_modals` needs the popover to be its parent's only child, hence the bare div.
   <div>
     <div class="save-warning" popover="manual" on.mount={Window.show_above_modals(element)}>
       <Alert on.dismiss={play.saved.tell_warning(:dismissal)}>
@@ -35,10 +36,12 @@ pub view Alert(children: view(), is_good_news: Bool = false, on.dismiss) {
   </div>
 }
 
-// It's empty if all that was lost is which chapter was open.
+// It's empty if all that was lost is which story was open.
 fn notice_of(loss: Loss) -> Text {
   :stories(keys) = loss else return "The saved album couldn’t be read, so it starts empty."
   families = chapters.filter(it => keys.has(it.key())).map(it => it.title_in_sentence())
+
+  // A key that had two stories is lost twice. The set names its house once, and keeps the order.
   var houses = List<Text>()
   for address in Set.of(keys.filter_map(key => Address.of_key(try key)).sorted_by(it => it.key())) {
     houses.push(address.label())

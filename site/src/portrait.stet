@@ -5,9 +5,9 @@ import ./coat_art { CoatArt }
 import ./coats { Child, Coat }
 import ./draft { Draft }
 import ./figure { Body, Head, Mood, Posed }
-import ./house
 import ./layout { Pose, body_pose, coat_pose, head_pose }
 import ./scene { Placed, Scene }
+import ./scenery
 import ./wardrobe { CoatId, Rank, cousin_count }
 import ./weather { Flurry, Weather }
 
@@ -29,10 +29,10 @@ pub view Portrait(
     role="img"
     aria-label="A portrait of {chapter.title}"
   >
-    <house.Attic/>
-    <house.Parlor hue={chapter.wallpaper_hue}/>
+    <scenery.Attic/>
+    <scenery.Parlor hue={chapter.wallpaper_hue}/>
     <rect class="dusk" class.fallen={weather == :snow} y="140" width="1000" height="430"/>
-    <house.Frame/>
+    <scenery.Frame/>
     for rank in 0..cousin_count {
       <g
         class="sitter"
@@ -67,7 +67,7 @@ pub view Portrait(
         </Posed>
       }
     </g>
-    <house.Washtub is_busy={scene.coats.any(it => it.spot == :wash)}/>
+    <scenery.Washtub is_busy={scene.coats.any(it => it.spot == :wash)}/>
     <Flurry weather={weather}/>
     <Arrows arrows={arrows}/>
   </svg>

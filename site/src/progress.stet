@@ -4,15 +4,19 @@ import ./game { Move }
 import ./history { History }
 import ./scores { Challenge, StarCount, stars_due }
 
-// `moves` and `kept` are the chapter's History, and `best` is the fewest purchases with which it
+// `moves` and `kept` are the story's History, and `best` is the fewest purchases with which it
 // has been won. A win that a link carried over counts as the fewest that would earn its stars.
 pub data Record { moves: List<Move> = [], kept: List<Move> = [], best: Size? = none }
 
-// Stories go by `Chapter.key`. The houses are in the same list as the chapters, so a tab that still
-// has a version without them keeps their stories when it saves.
+// A story is a chapter's or a house's, and goes by `Chapter.key`. The houses are in the same list
+// as the chapters, so a tab that still has a version without them keeps their stories when it
+// saves.
 pub data Progress { open_key: Int? = none, records: Map<Int, Record> = Map() }
 
 pub Record is Json
+
+// Before there were houses, every key was a family's first year, and the field was `open_year`.
+// People's saves have that name, so it has to stay, or they'd lose which story was open.
 pub Progress is Json { open_key as "open_year" }
 
 pub fn Progress.record_of(self, key: Int) -> Record { @records.get(key) else Record {} }
@@ -41,7 +45,7 @@ pub fn Progress.raise_stars(edit self, challenge: Challenge, stars: StarCount) {
   }
 }
 
-// Replaces a chapter's history, unless the save is no longer the one that the player has `seen`.
+// Replaces a story's history, unless the save is no longer the one that the player has `seen`.
 // `won_with` is the number of purchases, if the moves that stand win.
 pub fn Progress.set_moves(
   edit self,
@@ -54,7 +58,7 @@ pub fn Progress.set_moves(
   claim result == (old self == seen)
   claim if not result { identical(self, old self) }
 
-  // The moves go to that chapter, along with any win, and all else stays as it was.
+  // The moves go to that story, along with any win, and all else stays as it was.
   claim if result { @record_of(key).moves == history.moves }
   claim if result { @record_of(key).kept == history.kept }
   claim if result and won_with is some(purchases) {

@@ -1,4 +1,4 @@
-// Keeps the sound chapters of a save that can't be read as a whole.
+// Keeps the sound stories of a save that can't be read as a whole.
 import json { Json, RawJson }
 import ./progress { Progress, Record }
 
@@ -7,11 +7,12 @@ pub type Loss = album | stories(keys: List<Int?>)
 
 pub data Salvage { progress: Progress, loss: Loss }
 
-// A Progress's fields are read one at a time, so that damage to one leaves the other.
+// A Progress's fields are read one at a time, so that damage to one leaves the other. They go
+// by their saved names, and `open_key` is saved as "open_year".
 data OpenYear is Json { open_year: Int? = none }
 data Records is Json { records: List<RawJson> }
 
-// As much as can be read of one chapter's `[key, record]`.
+// As much as can be read of one story's `[key, record]`.
 data Part { key: Int? = none, record: Record? = none }
 
 // Returns none if any of the save is damaged.

@@ -15,7 +15,7 @@ test "a field that's left out, or that a later version has added, isn't damage" 
   expect read_whole(`{"records":[[1951,{"moves":[{"patch":0}],"best":1,"new":7}]],"new":7}`) == kept
 }
 
-test "a chapter of the wrong shape is lost, and its neighbor is kept" {
+test "a story of the wrong shape is lost, and its neighbor is kept" {
   part = each(
     `[1958]`,
     `[1958,{},{}]`,
@@ -28,7 +28,7 @@ test "a chapter of the wrong shape is lost, and its neighbor is kept" {
   expect beside_hartleys(part) == Salvage { progress: kept, loss: :stories([1958]) }
 }
 
-test "a chapter whose year can't be read is lost without a name" {
+test "a story whose key can't be read is lost without a name" {
   expect beside_hartleys(each(`["1958",{}]`, `[]`, `null`, `1958`, `{}`))
     == Salvage { progress: kept, loss: :stories([none]) }
 }
@@ -38,12 +38,12 @@ test "neither of two stories for one year is chosen" {
     == Salvage { progress: kept, loss: :stories([1958, 1958]) }
 }
 
-test "damage to which chapter is open costs no chapter" {
+test "damage to which story is open costs no story" {
   expect Salvage.of("\{\"open_year\":\"soon\",\"records\":[{hartleys}]}")
     == Salvage { progress: kept, loss: :stories([]) }
 }
 
-test "a save that has no list of chapters is lost as a whole" {
+test "a save that has no list of stories is lost as a whole" {
   save = each(
     "",
     "[]",

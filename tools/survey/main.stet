@@ -1,10 +1,10 @@
 // Prints site/src/directory.txt: for each house, the first draw that suits its street, and its par.
 // This only proposes. site/src/neighbors.tests checks every house, without using anything here.
 import parallel
+import /site/src/draws { draw_family }
 import /site/src/family { Family }
 import /site/src/game { Game }
 import /site/src/households { Household }
-import /site/src/puzzles { draw_family }
 import /site/src/solver { cheapest_win, moves_to_try, purchases_in }
 import /site/src/streets { Address, Street, last_house }
 
