@@ -139,7 +139,7 @@ view Goal() {
     if play.chapter.address is some(address) { <Doorplate key={address.key()} address={address}/> }
     <p class="aim">
       "Keep everyone warm, and get Grandmother’s " <b>"red coat"</b>
-      " onto {@family.name_of(youngest)} by {@family.first_year + @family.years() - 1}."
+      " onto {@family.name_of(youngest)} by {@family.year_of(@family.years() - 1)}."
     </p>
     <div role="status">
       if play.hint is some(advice) {

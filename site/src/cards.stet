@@ -13,7 +13,7 @@ pub view Cards(family: Family, scene: Scene) {
       <li class="cousin color-{coat.color.name}">
         <header><h2>{cousin.name}</h2><small>{birth_order[rank]}</small></header>
         <Wearing coat={coat} size={cousin.sizes[scene.turn]}/>
-        <GrowthChart cousin={cousin} first_year={family.first_year} turn={scene.turn} coat={coat}/>
+        <GrowthChart family={family} cousin={cousin} turn={scene.turn} coat={coat}/>
         <Opinions cousin={cousin}/>
       </li>
     }
@@ -35,7 +35,7 @@ view Wearing(coat: Coat, size: Int) {
 }
 
 // There's a bar for each year. Those that the present coat will cover are in its color.
-view GrowthChart(cousin: Cousin, first_year: Int, turn: Int, coat: Coat) {
+view GrowthChart(family: Family, cousin: Cousin, turn: Int, coat: Coat) {
   live warm_until = turn + cousin.warm_winters(turn, coat)
   live step = 160.0 / F64(cousin.sizes.size)
 
@@ -43,22 +43,22 @@ view GrowthChart(cousin: Cousin, first_year: Int, turn: Int, coat: Coat) {
     class="chart"
     viewBox="0 0 160 90"
     role="img"
-    aria-label="{cousin.name}'s sizes from {first_year}: {cousin.sizes.map(it => "{it}").join(", ")}"
+    aria-label="{cousin.name}'s sizes from {family.first_year}: {cousin.sizes.map(it => "{it}").join(", ")}"
   >
     <text class="axis" y="10">"Size each year"</text>
-    for year, size in cousin.sizes key year {
+    for bar, size in cousin.sizes key bar {
       height = 4.0 + 3.0 * F64(size)
       width = min(@step - 4.0, 30.0)
       <g
         class="year"
-        class.past={year < turn}
-        class.now={year == turn}
-        class.warm={turn <= year < @warm_until}
-        transform="translate({@step * (F64(year) + 0.5)} 76)"
+        class.past={bar < turn}
+        class.now={bar == turn}
+        class.warm={turn <= bar < @warm_until}
+        transform="translate({@step * (F64(bar) + 0.5)} 76)"
       >
         <rect x={-width / 2.0} y={-height} width={width} height={height} rx="2"/>
         <text class="size" y={-height - 3.0}>"{size}"</text>
-        <text class="date" y="12">"’{((first_year + year) % 100).zero_pad(2)}"</text>
+        <text class="date" y="12">"’{(family.year_of(bar) % 100).zero_pad(2)}"</text>
       </g>
     }
   </svg>

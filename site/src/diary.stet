@@ -9,7 +9,7 @@ pub view Diary() {
   if play.story.entries.is_empty() or play.showing is not none { return }
   <ol class="diary" aria-label="The years so far">
     for turn, entry in play.story.entries key turn {
-      year = play.family.first_year + turn
+      year = play.family.year_of(turn)
       <li>
         <button class="link" aria-label="Go back to {year}" on.click={play.go_back_to(turn)}>
           "{year}"

@@ -2,6 +2,7 @@
 import ./advice { last_chance }
 import ./game { Ending, cold_cousins }
 import ./play
+import ./retry { Retry }
 import ./stars { Stars }
 import ./streets { Street }
 import ./visits { next_house }
@@ -9,7 +10,7 @@ import ./wardrobe { youngest }
 import ./words { names }
 
 pub view StoryEnd(ending: Ending) {
-  live year = play.family.first_year + play.game.turn
+  live year = play.family.year_of(play.game.turn)
   live last = play.family.name_of(youngest)
 
   <div class="ending" role="status">
@@ -72,7 +73,5 @@ view Setback(title: Str, children: view()) {
 
   turn = @chance else panic("every chapter can be won from its first year")
 
-  <button class="primary" autofocus on.click={play.go_back_to(turn)}>
-    "Try {play.family.first_year + turn} again"
-  </button>
+  <Retry turn={turn} class="primary" autofocus/>
 }

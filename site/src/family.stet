@@ -17,6 +17,9 @@ pub data Family {
 // How many moves the story can last.
 pub fn Family.years(self) -> Int { @cousins[0].sizes.size }
 
+// The calendar year of a turn, which counts from 0.
+pub fn Family.year_of(self, turn: Int) -> Int { @first_year + turn }
+
 pub fn Family.name_of(self, rank: Rank) -> Text { @cousins[rank].name }
 
 // `turn` counts the years from 0.

@@ -2,6 +2,7 @@
 import browser
 import ./advice { Advice }
 import ./play
+import ./retry { Retry }
 import ./scenery { Grandmother }
 import ./words { headline }
 
@@ -35,9 +36,7 @@ pub view Hint(advice: Advice) {
       </p>
       :go_back(turn) => <p>
         "There’s no way through from here, dear. "
-        <button class="link" on.click={play.go_back_to(turn)}>
-          "Try {play.family.first_year + turn} again"
-        </button>
+        <Retry turn={turn} class="link"/>
       </p>
     }
   </div>

@@ -59,43 +59,45 @@ pub BrowserCopier is Copier {
 }
 
 pub view Doorplate(address: Address) {
-  var is_copied: Bool? = none
-  live link = "{window.origin}{address.link_path()}"
-
   <div class="doorplate">
     <b class="address">{address.label()}</b>
-    <button class="link" on.click={@is_copied = await Copier.write(@link) == :copied}>
-      <Icon name={icons.link}/>"Copy link"
-    </button>
-    <CopyStatus is_copied={@is_copied} link={@link}/>
+    <CopyButton label="Copy link" path={() => address.link_path()} class="link"/>
   </div>
 }
 
 pub view StarCopier() {
-  var is_copied: Bool? = none
   live tally = Tally.of(play.progress)
-  live link = "{window.origin}{@tally.link_path()}"
 
   <div class="star-copier">
-    <button
+    <CopyButton
+      label="Copy my stars"
+      path={() => @tally.link_path()}
       disabled={not @tally.has_a_star()}
-      on.click={
-        play.saved.catch_up()
-        @is_copied = await Copier.write(@link) == :copied
-      }
-    >
-      <Icon name={icons.link}/>"Copy my stars"
-    </button>
-    <CopyStatus is_copied={@is_copied} link={@link}/>
+      on.before_copy={play.saved.catch_up()}
+    />
   </div>
 }
 
-view CopyStatus(is_copied: Bool?, link: Str) {
+// Copies a link, or shows it if the browser refuses. `path` is a function because `on.before_copy`
+// may change it, and a plain parameter would still hold what was last drawn.
+view CopyButton(label: Str, path: fn() -> Text, on.before_copy, ...button) {
+  var is_copied: Bool? = none
+  live link = "{window.origin}{path()}"
+
+  <button
+    on.click={
+      on.before_copy()
+      @is_copied = await Copier.write(@link) == :copied
+    }
+    ...
+  >
+    <Icon name={icons.link}/>{label}
+  </button>
   <span class="copied" role="status">
-    match is_copied {
+    match @is_copied {
       some(true) => "Copied."
       some(false) => {
-        "This browser wouldn’t copy it. The link is " <span class="url">{link}</span>
+        "This browser wouldn’t copy it. The link is " <span class="url">{@link}</span>
       }
       none => {}
     }

@@ -10,7 +10,7 @@ import ./story { Entry }
 import ./words { Line, lines_of, names, outlook }
 
 pub view Planner() {
-  live year = play.family.first_year + play.game.turn
+  live year = play.family.year_of(play.game.turn)
   live cold = cold_cousins(play.family.children_in(play.game.turn), play.game.wardrobe)
 
   <header>
@@ -77,7 +77,7 @@ view Outlook(entry: Entry) {
 
 // Takes the planner's place while a year is acted out, and tells it as it goes.
 pub view Telling(showing: play.Showing) {
-  live year = play.family.first_year + showing.entry.before.turn
+  live year = play.family.year_of(showing.entry.before.turn)
 
   <header>
     <h2>
