@@ -19,16 +19,11 @@ pub fn advise(family: Family, story: Story) -> Advice? {
 
   // She only sends the player back from a story that's lost, and then to the last year that wasn't.
   claim if result is some(:go_back(turn)) {
-    is_lost(family, story.game)
-      and 0 <= turn < story.entries.size
-      and not is_lost(family, story.entries[turn].before)
-      and every later in turn + 1..story.entries.size {
-        is_lost(family, story.entries[later].before)
-      }
+    is_lost(family, story.game) and is_last_chance(family, story, turn)
   }
 
   claim if result is none and story.game.ending != :won {
-    is_lost(family, story.game) and every entry in story.entries { is_lost(family, entry.before) }
+    is_lost(family, story.game) and is_last_chance(family, story, none)
   }
 
   if cheapest_win(family, story.game) is some(plan) {
@@ -44,7 +39,14 @@ pub fn advise(family: Family, story: Story) -> Advice? {
 
 // The latest of the years that were played from which the story could be won, at any price.
 pub fn last_chance(family: Family, story: Story) -> Int? {
-  claim match result {
+  claim is_last_chance(family, story, result)
+
+  story.entries.find_last_where(it => cheapest_win(family, it.before) is not none)
+}
+
+// The story could be won from that year and from no later one, or from no year if `chance` is none.
+spec fn is_last_chance(family: Family, story: Story, chance: Int?) -> Bool {
+  match chance {
     some(turn) => 0 <= turn < story.entries.size
       and not is_lost(family, story.entries[turn].before)
       and every later in turn + 1..story.entries.size {
@@ -52,8 +54,6 @@ pub fn last_chance(family: Family, story: Story) -> Int? {
       }
     none => every entry in story.entries { is_lost(family, entry.before) }
   }
-
-  story.entries.find_last_where(it => cheapest_win(family, it.before) is not none)
 }
 
 spec fn starts_a_win(family: Family, game: Game, first: Move, purchases: Int) -> Bool {

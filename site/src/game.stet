@@ -46,7 +46,6 @@ pub data Year { chain: List<Rank>, dressed: Wardrobe, cold: List<Rank> }
 pub fn Game.play(edit self, family: Family, move: Move) -> Year {
   claim succeeds == (old self).allows(family, move)
   claim if fails { identical(self, old self) }
-  claim if old @ending is not none { fails }
 
   // The chain starts with the cousin who was chosen and is the rightful one, and the move changes
   // the coats in just the way that the chain says.

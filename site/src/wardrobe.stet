@@ -146,10 +146,6 @@ pub proof fn heir_ignores_attic(
   require every rank: Rank { a.coat_of(rank) == b.coat_of(rank) }
   claim a.is_rightful(children, changed, loose, heir)
     == b.is_rightful(children, changed, loose, heir)
-
-  prove every rank: Rank {
-    a.would_take(children, changed, rank, loose) == b.would_take(children, changed, rank, loose)
-  }
 }
 
 spec fn has_no_repeats(chain: [Rank]) -> Bool {
@@ -164,21 +160,10 @@ pub fn Wardrobe.give(edit self, children: Children, gift: CoatId, first: Rank) -
   claim result == (old self).chain_from(children, first)
   claim is_handed_down(gift, first, result, old self, self)
 
-  // The coats move one place along the chain, and everyone else keeps theirs.
-  claim @worn[first] == gift
-  claim every link in 1..result.size { @worn[result[link]] == (old @worn)[result[link - 1]] }
-  claim every rank: Rank { result.has(rank) or @worn[rank] == (old @worn)[rank] }
-  claim not @worn.has((old @worn)[result[result.size - 1]])
-
-  // Each replaced coat loses exactly one size, and no other coat changes, appears or vanishes.
+  // No coat appears. `is_handed_down` leaves that open, since it also describes a purchase.
   claim @coats.size == old @coats.size
-  claim every id, coat in old @coats {
-    is_replaced = result.any(rank => (old @worn)[rank] == id)
-    has_shrunk(coat, @coats[id], if is_replaced { 1 } else { 0 })
-  }
 
-  // The gift arrives unwashed, and nobody is handed down a coat that they'd refuse.
-  claim @coat_of(first) == (old @coats)[gift]
+  // Nobody is handed down a coat that they'd refuse.
   claim every rank: Rank {
     is_kept = @worn[rank] == (old @worn)[rank] and @coat_of(rank) == (old self).coat_of(rank)
     rank == first or is_kept or (old self).objection(children, rank, @coat_of(rank)) is none
