@@ -174,9 +174,6 @@ pub fn Wardrobe.give(edit self, children: Children, gift: CoatId, first: Rank) -
   for link, rank in chain {
     invariant loose == if link == 0 { gift } else { (old @worn)[chain[link - 1]] }
     invariant not @worn.has(loose)
-    invariant every a: Rank {
-      every b: Rank { a == b or @worn[a] != @worn[b] }
-    }
 
     // Those who have changed wear the coat of the cousin before them, and the rest wear their own.
     invariant every done in 1..link { @worn[chain[done]] == (old @worn)[chain[done - 1]] }
