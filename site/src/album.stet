@@ -10,7 +10,7 @@ import ./play
 import ./stars { Stars }
 
 pub view Album(on.close) {
-  live stars = chapters.sum(chapter => play.progress.stars_of(chapter.challenge()))
+  live stars = chapters.sum(chapter => play.saved.progress.stars_of(chapter.challenge()))
 
   <dialog.Dialog class="album" aria-label="The family album" on.close={on.close()}>
     <header>
@@ -36,7 +36,7 @@ pub view Album(on.close) {
           <b>"{chapter.title}, {chapter.family.first_year}"</b>
           <span class="facts">
             <small>"{chapter.family.years()} years · par {chapter.par}"</small>
-            <Stars count={play.progress.stars_of(chapter.challenge())}/>
+            <Stars count={play.saved.progress.stars_of(chapter.challenge())}/>
           </span>
         </button>
       }

@@ -56,7 +56,7 @@ view Victory() {
 }
 
 view NextHouse(street: Street) {
-  if next_house(play.progress, street) is some(next) {
+  if next_house(play.saved.progress, street) is some(next) {
     <button class="primary" autofocus on.click={play.visit(next)}>
       "Next house: {next.label()}"
     </button>

@@ -66,7 +66,7 @@ pub view Doorplate(address: Address) {
 }
 
 pub view StarCopier() {
-  live tally = Tally.of(play.progress)
+  live tally = Tally.of(play.saved.progress)
 
   <div class="star-copier">
     <CopyButton

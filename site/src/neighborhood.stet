@@ -20,8 +20,8 @@ pub view Neighborhood(on.visit: Address) {
 }
 
 view StreetSign(street: Street, on.visit: Address) {
-  live stars = stars_on(play.progress, street)
-  live next = next_house(play.progress, street)
+  live stars = stars_on(play.saved.progress, street)
+  live next = next_house(play.saved.progress, street)
 
   <div class="street" role="group" aria-label={street.label}>
     <div>
@@ -78,8 +78,12 @@ view AddressForm(on.visit: Address) {
 data Row is Fields { address: Address, label: Text, stars: Int }
 
 view PlayedHouses(on.visit: Address) {
-  live rows = played_houses(play.progress).map(address => {
-    Row { address, label: address.label(), stars: play.progress.stars_of(challenge_at(address)) }
+  live rows = played_houses(play.saved.progress).map(address => {
+    Row {
+      address,
+      label: address.label(),
+      stars: play.saved.progress.stars_of(challenge_at(address)),
+    }
   })
 
   live columns = [

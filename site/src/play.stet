@@ -23,14 +23,13 @@ pub data Showing { entry: Entry, frame: Frame }
 
 pub var showing: Showing? = none
 
-pub live progress = @saved.progress
-live open_key = @progress.open_key
+live open_key = @saved.progress.open_key
 live address = if @open_key is some(key) { Address.of_key(key) } else { none }
 live position = chapters.find_where(it => it.key() == @open_key) else 0
 pub live chapter = if @address is some(address) { house_at(address) } else { chapters[@position] }
 pub live next_chapter = if @address is none { chapters.get(@position + 1) } else { none }
 pub live family = @chapter.family
-live record = @progress.record_of(@chapter.key())
+live record = @saved.progress.record_of(@chapter.key())
 pub live story = Story.replay(@family, @record.moves)
 pub live game = @story.game
 live history = History { moves: @story.moves(), kept: @record.kept }
@@ -56,7 +55,7 @@ tested claim if @hint is some(:go_back(turn)) { turn < @story.entries.size }
 
 // A win that was played on the page is in the album by the time that it shows.
 tested claim if @game.ending == :won {
-  @progress.record_of(@chapter.key()).best is some(best) and best <= @game.purchases
+  @saved.progress.record_of(@chapter.key()).best is some(best) and best <= @game.purchases
 }
 
 pub fn choose_kind(kind: Kind) {
@@ -131,7 +130,7 @@ pub fn redo() {
 fn set_moves(next: History) -> Bool {
   outcome = Story.replay(@family, next.moves).game
   won_with: Size? = if outcome.ending == :won { outcome.purchases } else { none }
-  is_set = @saved.save(:set_moves(@progress, @chapter.key(), next, won_with))
+  is_set = @saved.save(:set_moves(@saved.progress, @chapter.key(), next, won_with))
   leave_position()
   is_set
 }
