@@ -1,7 +1,21 @@
 import test_tabs { css, open_tab }
-import ./steps { buy, follow_hints_by_key, open_chapter, press_keys, worn }
+import ./steps {
+  bring_down_for_bert, buy, follow_hints_by_key, go, open_chapter, patch_for_bert, press_keys, worn,
+}
 
 with test_tabs
+
+test "the first game in README.md goes as it says" {
+  tab = open_tab("/")
+  for step in ["Buy", "For Ada", "brown", "9 roomy"] { tab.click(step) }
+  go(tab, buy)
+  expect worn(tab)[1] == "red 7"
+    and tab.is_visible("Everyone is set for the winter, so plan ahead.")
+  patch_for_bert(tab, 5)
+  bring_down_for_bert(tab)
+  expect tab.is_visible("Pip has the red coat!") and worn(tab)[4] == "red 6"
+  expect tab.is_visible("Bought 1 · par 1") and tab.count(css(".ending .earned")) == 3
+}
 
 test "a year can be played from the keyboard, and a key pressed again doesn't play another" {
   tab = open_tab("/")
